@@ -1,0 +1,130 @@
+// A neighbour's habit: the triggers that send them out to the line, and how one is written down.
+import unicode
+
+pub const darkest_cloud = 9
+
+// All that a habit has to go on.
+pub data Senses {
+  clouds: Int = 0,   // how dark it is overhead
+  drops: Int = 0,    // how many have landed on their head so far
+  runners: Int = 0,  // how many others they can see going for their washing right now
+  seconds: Int = 0,  // since the match began
+}
+
+pub type Sense = clouds | drops | runners | seconds
+
+pub data Trigger { sense: Sense, at_least: Int }
+
+pub fn Trigger.fires(self, senses: Senses) -> Bool {
+  reading = match @sense {
+    :clouds => senses.clouds
+    :drops => senses.drops
+    :runners => senses.runners
+    :seconds => senses.seconds
+  }
+
+  reading >= @at_least
+}
+
+// The triggers in a group are joined by "and", and the groups by "or". With none, it never fires.
+pub data Rule { groups: List<List<Trigger>> = [] }
+
+// Returns the first group whose triggers all fire.
+pub fn Rule.reason(self, senses: Senses) -> List<Trigger>? {
+  claim (result is not none) == any group in @groups {
+    every trigger in group { trigger.fires(senses) }
+  }
+
+  claim if result is some(group) { @groups.has(group) and group.all(each => each.fires(senses)) }
+
+  @groups.first_where(group => group.all(trigger => trigger.fires(senses)))
+}
+
+pub fn Rule.text(self) -> Text {
+  @groups
+    .map(group => group.map(each => "{each.sense.name} {each.at_least}").join(" and "))
+    .join(" or ")
+}
+
+pub data Habit {
+  run: Rule,
+  bluff: Rule = Rule {},
+  is_careful: Bool = false,  // makes a second trip, sooner than pile washing over their eyes
+}
+
+pub fn Habit.text(self) -> Text {
+  bluff = if @bluff.groups.is_empty() { "" } else { "bluff when {@bluff.text()}, " }
+  manner = if @is_careful { " carefully" } else { "" }
+  "{bluff}run{manner} when {@run.text()}"
+}
+
+pub data Entrant { name: Text, habit: Habit }
+
+// What's wrong with an entry, in words for whoever typed it.
+pub data BadEntry { problem: Text }
+
+// Reads an entry such as "Gran: bluff when seconds 5, run when clouds 7 and runners 1 or drops 2".
+pub fn parse_entrant(entry: Str) -> Entrant {
+  (typed_name, some(habit)) = entry.cut(':') else fail BadEntry {
+    problem: "write a name, a colon and a habit, as in 'Gran: run when drops 2'",
+  }
+
+  name = unicode.trim(typed_name)
+  if unicode.display_width(name) == 0 { fail BadEntry { problem: "the name is blank" } }
+  if name.chars.any(letter => letter.is_unsafe_to_print() or letter is '\n' | '\t') {
+    fail BadEntry { problem: "the name has a control character in it" }
+  }
+
+  Entrant { name, habit: parse_habit(habit.lower_ascii()) }
+}
+
+fn parse_habit(text: Str) -> Habit {
+  var run: Rule? = none, bluff: Rule? = none, is_careful = false
+  for clause in text.split(',') {
+    words = clause.words().list()
+    match words {
+      ["run", "when", ..] if run is none => run = parse_rule(words[2..])
+      ["run", "carefully", "when", ..] if run is none => {
+        run = parse_rule(words[3..])
+        is_careful = true
+      }
+      ["bluff", "when", ..] if bluff is none => bluff = parse_rule(words[2..])
+      else => fail BadEntry {
+        problem: "a habit is one 'run when ...' or 'run carefully when ...', with at most one "
+          + "'bluff when ...' and a comma between them",
+      }
+    }
+  }
+
+  Habit {
+    run: run else fail BadEntry { problem: "even a bluffer needs a 'run when ...'" },
+    bluff: bluff else Rule {},
+    is_careful,
+  }
+}
+
+fn parse_rule(words: [Str]) -> Rule {
+  var groups = List<List<Trigger>>()
+  for group in words.split_where(word => word == "or") {
+    groups.push(group.split_where(word => word == "and").map(each => parse_trigger(each)))
+  }
+
+  Rule { groups }
+}
+
+fn parse_trigger(words: [Str]) -> Trigger {
+  [word, number] = words else fail BadEntry {
+    problem: "expected a trigger such as 'drops 2', but found '{words.join(" ")}'",
+  }
+
+  sense = Sense.from_name(word)
+    else fail BadEntry { problem: "'{word}' isn't one of clouds, drops, runners and seconds" }
+
+  at_least = number.to_int() else fail BadEntry { problem: "'{number}' isn't a count of {word}" }
+  if at_least < 1 { fail BadEntry { problem: "{word} has to be 1 or more" } }
+  if sense == :clouds and at_least > darkest_cloud {
+    fail BadEntry { problem: "clouds get no darker than {darkest_cloud}" }
+  }
+
+  Trigger { sense, at_least }
+}

@@ -1,0 +1,68 @@
+fn runs(habit: Str, senses: Senses) -> Bool { parse_habit(habit).run.reason(senses) is not none }
+
+fn problem_with(entry: Str) -> Text {
+  _ = parse_entrant(entry) catch bad { return bad.problem }
+  "nothing"
+}
+
+test "each trigger reads its own sense, and fires from its number up" {
+  senses = Senses { clouds: 2, drops: 4, runners: 6, seconds: 8 }
+  (word, reading) = each(("clouds", 2), ("drops", 4), ("runners", 6), ("seconds", 8))
+  expect runs("run when {word} {reading - 1}", senses)
+  expect runs("run when {word} {reading}", senses)
+  expect not runs("run when {word} {reading + 1}", senses)
+}
+
+test "'and' binds tighter than 'or'" {
+  senses = Senses { clouds: each(0, 7), runners: each(0, 1), drops: each(0, 2) }
+  expected = (senses.clouds == 7 and senses.runners == 1) or senses.drops == 2
+  expect runs("run when clouds 7 and runners 1 or drops 2", senses) == expected
+}
+
+test "case, spacing and the order of clauses are the user's choice" {
+  entrant = parse_entrant("  Zoë O'Neil :RUN  Carefully when drops 2 ,bluff when seconds 5")
+  expect entrant.name == "Zoë O'Neil"
+  expect entrant.habit.text() == "bluff when seconds 5, run carefully when drops 2"
+}
+
+type Level = Int where 1 <= it <= darkest_cloud
+type Group = List<(Sense, Level)> where it.size > 0
+type Groups = List<Group> where it.size > 0
+
+fn rule_of(groups: [Group]) -> Rule {
+  Rule {
+    groups: groups.map(group => group.map(((sense, at_least)) => Trigger { sense, at_least })),
+  }
+}
+
+test "a habit reads back as it was written" (run: Groups, bluff: List<Group>, is_careful: Bool) {
+  habit = Habit { run: rule_of(run), bluff: rule_of(bluff), is_careful }
+  expect parse_entrant("Gran: {habit.text()}") == Entrant { name: "Gran", habit }
+}
+
+test "a bad entry is refused with the reason" {
+  (entry, reason) = each(
+    ("Gran", "a name, a colon and a habit"),
+    (" : run when drops 1", "blank"),
+    ("G\nran: run when drops 1", "control character"),
+    ("Gran:", "a habit is one"),
+    ("Gran: run when drops 1, run when drops 2", "a habit is one"),
+    ("Gran: bluff when drops 1", "even a bluffer"),
+    ("Gran: run when", "expected a trigger"),
+    ("Gran: run when drops 1 or", "expected a trigger"),
+    ("Gran: run when and drops 1", "expected a trigger"),
+    ("Gran: run when drops 1 clouds 2", "found 'drops 1 clouds 2'"),
+    ("Gran: run when knees 1", "'knees' isn't one of"),
+    ("Gran: run when drops few", "'few' isn't a count"),
+    ("Gran: run when seconds 99999999999999999999", "isn't a count"),
+    ("Gran: run when runners 0", "1 or more"),
+    ("Gran: run when clouds 10", "no darker than 9"),
+  )
+
+  expect problem_with(entry).contains(reason)
+}
+
+test "no entry crashes the reader" (words: List<Text>) {
+  _ = problem_with("Gran: run when {words.join(" ")}")
+  _ = problem_with(words.join(":"))
+}
