@@ -1,0 +1,35 @@
+fn day(seed: Int, garden_count: Size) -> (List<Garden>, Storm) {
+  var ground_rng = random.stream(seed, 0), sky_rng = random.stream(seed, 1)
+  gardens = ground.lay_out(edit ground_rng, garden_count)
+  storm = brew(edit sky_rng, gardens)
+  (gardens, storm)
+}
+
+test "the weather reaches the upwind garden first" {
+  clouds: List<Cloud> = [Cloud { arrives: 10, leaves: 20, darkness: 6 }]
+  storm = Storm { wind: 20, clouds, downpour: 50, exposures: [], whistle: 90 }
+  expect [9, 10, 19, 20].map(now => storm.darkness(0, now)) == [0, 6, 6, 0]
+  expect [19, 20, 29, 30].map(now => storm.darkness(200, now)) == [0, 6, 6, 0]
+}
+
+test "a head can't tell a pigeon from the rain" {
+  exposure = Exposure { drops: [20, 30], pigeon: 5, soakings: [] }
+  expect [4, 5, 20, 99].map(now => exposure.drops_felt(now)) == [0, 1, 2, 3]
+}
+
+test "every garden is warned, and then rained on from a black sky before the whistle" (seed: Int) {
+  (gardens, storm) = day(seed, 9)
+  for index, garden in gardens {
+    exposure = storm.exposures[index]
+    expect exposure.drops.size >= 1 and exposure.soakings.size == garden.pegs.size
+    for at, soaked in exposure.soakings {
+      expect exposure.drops[0] < soaked < storm.whistle
+      expect storm.darkness(garden.pegs[at].middle().x, soaked) == habits.darkest_cloud
+    }
+  }
+}
+
+test "a longer terrace doesn't change the storm over the first gardens" (seed: Int) {
+  ((_, short), (_, long)) = (day(seed, 3), day(seed, 5))
+  expect short.exposures == long.exposures[..3] and short.downpour == long.downpour
+}
