@@ -1,0 +1,154 @@
+// One neighbour during a match. They act on a View and on routes that they know by heart, and are
+// never handed the storm, the pool or the other neighbours.
+import ./ground { Garden, Peg, Spot }
+import ./habits { Habit, Rule, Senses, Trigger }
+import ./washing { Item }
+
+// An armful that's any taller hides everything.
+pub const eye_level = 22
+
+const running_stride = 12
+const careful_stride = 10
+const strolling_stride = 5
+
+// These are counts of moments.
+const reaction_time = 4
+const snatching_time = 1
+const floundering_time = 14
+
+// From over the fence, a stroll with an empty basket is as alarming as the real thing.
+pub table Activity | is_alarming: Bool | is_watching: Bool {
+  sitting          | false             | true
+  bluffing         | true              | true
+  sauntering_back  | false             | true
+  startled         | false             | false
+  fetching         | true              | false
+  carrying         | true              | false
+  floundering      | false             | false
+  indoors          | false             | false
+}
+
+pub data View {
+  clouds: Int = 0,
+  drops: Int = 0,
+  seconds: Int = 0,
+  runners: List<Int> = [],  // the gardens where someone can be seen going for their washing
+  pool: Spot? = none,
+}
+
+pub data Routes { door: Spot, deckchair: Spot, pegs: [Peg] }
+
+pub fn routes_of(garden: Garden) -> Routes {
+  Routes { door: garden.door, deckchair: garden.deckchair, pegs: garden.pegs }
+}
+
+// Why someone set off. `followed` has the gardens whose runners they saw, and is empty if they'd
+// have gone without seeing anyone.
+pub data Decision { is_bluff: Bool, reason: List<Trigger>, followed: List<Int> }
+
+fn decide(rule: Rule, view: View, is_bluff: Bool) -> Decision? {
+  claim if result is some(made) { made.followed.is_empty() or made.followed == view.runners }
+
+  alone = Senses { clouds: view.clouds, drops: view.drops, seconds: view.seconds }
+  if rule.reason(alone) is some(reason) { return Decision { is_bluff, reason, followed: [] } }
+  reason = try rule.reason(Senses { ..alone, runners: view.runners.size })
+  Decision { is_bluff, reason, followed: view.runners }
+}
+
+pub data Neighbour {
+  spot: Spot,
+  items: List<Item>,  // one for each peg
+  activity: Activity = :sitting,
+  pause: Int = 0,  // moments until they can move again
+  has_bluffed: Bool = false,
+}
+
+pub fn Neighbour.new(garden: Garden) -> Neighbour {
+  Neighbour { spot: garden.deckchair, items: garden.pegs.map(peg => Item(peg.kind)) }
+}
+
+pub fn Neighbour.is_blind(self) -> Bool { washing.armful_height(@items) > eye_level }
+
+// Plays one moment, and returns the decision if it's the one in which they set off.
+pub fn Neighbour.act(edit self, habit: Habit, routes: Routes, view: View) -> Decision? {
+  if @activity.is_watching and decide(habit.run, view, false) is some(decision) {
+    @activity = :startled
+    @pause = reaction_time
+    return decision
+  }
+
+  if @activity == :sitting and not @has_bluffed and decide(habit.bluff, view, true) is some(ruse) {
+    @activity = :bluffing
+    @has_bluffed = true
+    return ruse
+  }
+
+  if @pause > 0 { @pause -= 1 } else { @carry_on(habit.is_careful, routes, view.pool) }
+  none
+}
+
+fn Neighbour.carry_on(edit self, is_careful: Bool, routes: Routes, pool: Spot?) {
+  stride = if is_careful { careful_stride } else { running_stride }
+  match @activity {
+    :sitting | :indoors => {}
+    :bluffing => if @walk(routes.pegs[0].stand(), strolling_stride, pool) {
+      @activity = :sauntering_back
+    }
+    :sauntering_back => if @walk(routes.deckchair, strolling_stride, pool) { @activity = :sitting }
+    :startled => @activity = :fetching
+    :floundering => @activity = :carrying
+    :fetching => match @next_peg(is_careful) {
+      some(peg) => if @walk(routes.pegs[peg].stand(), stride, pool) {
+        @items[peg].snatch()
+        @pause = snatching_time
+      }
+      none => @activity = :carrying
+    }
+    :carrying => if @walk(routes.door, stride, pool) {
+      for edit item in @items {
+        if item.place == :arms { item.bring_in() }
+      }
+
+      @activity = if @items.any(item => item.place == :line) { :fetching } else { :indoors }
+    }
+  }
+}
+
+// Returns none when it's time to head for the door.
+fn Neighbour.next_peg(self, is_careful: Bool) -> Int? {
+  peg = try @items.find_where(item => item.place == :line)
+  would_blind = washing.armful_height(@items) + @items[peg].kind.bulk > eye_level
+  if is_careful and would_blind { none } else { peg }
+}
+
+// Returns true on arrival.
+fn Neighbour.walk(edit self, target: Spot, stride: Int, pool: Spot?) -> Bool {
+  @spot = step(@spot, target, stride, pool)
+  @spot == target
+}
+
+fn step(from: Spot, target: Spot, stride: Int, seen_pool: Spot?) -> Spot {
+  // Nobody steps into a pool that they can see.
+  claim if seen_pool is some(pool) and not from.is_in(pool) { not result.is_in(pool) }
+
+  ahead = from.toward(target, stride)
+  pool = seen_pool else return ahead
+  if from.is_in(pool) or not ahead.is_in(pool) { return ahead }
+
+  // Follow the rim, whichever way round is nearer.
+  (dx, dy) = (pool.x - from.x, pool.y - from.y)
+  left = from.toward(Spot { x: from.x + dy, y: from.y - dx }, stride)
+  right = from.toward(Spot { x: from.x - dy, y: from.y + dx }, stride)
+  swerve = if left.distance_squared(target) < right.distance_squared(target) { left } else { right }
+  if swerve.is_in(pool) { from } else { swerve }
+}
+
+// Whatever was piled over their eyes ends up in the water.
+pub fn Neighbour.fall_in(edit self, pool: Spot) {
+  @spot = pool
+  @activity = :floundering
+  @pause = floundering_time
+  for peg in reverse 0..@items.size {
+    if @is_blind() and @items[peg].place == :arms { @items[peg].drop_in_pool() }
+  }
+}

@@ -1,0 +1,68 @@
+import random
+
+fn garden_for(seed: Int) -> Garden {
+  var rng = random.new(seed)
+  ground.lay_out(edit rng, 1)[0]
+}
+
+fn habit(text: Str) -> Habit { habits.parse_entrant("Gran: {text}").habit }
+
+// Returns the neighbour after each moment of a long time in which the view doesn't change.
+fn lived(garden: Garden, text: Str, view: View) -> List<Neighbour> {
+  var gran = Neighbour(garden), states = List<Neighbour>()
+  for _ in 0..200 {
+    _ = gran.act(habit(text), routes_of(garden), view)
+    states.push(gran)
+  }
+
+  states
+}
+
+fn activities(states: [Neighbour]) -> List<Activity> {
+  var list = states.map(state => state.activity)
+  list.dedup()
+  list
+}
+
+test "nobody stirs until their rule fires" {
+  states = lived(garden_for(1), "run when drops 2", View { drops: 1, clouds: 9, runners: [1, 2] })
+  expect activities(states) == [:sitting]
+}
+
+test "a runner takes everything in one blinding armful, and goes round a pool in view" (seed: Int) {
+  garden = garden_for(seed)
+  states = lived(garden, "run when drops 1", View { drops: 1, pool: garden.pool })
+  expect activities(states) == [:startled, :fetching, :carrying, :indoors]
+  expect states.any(state => state.is_blind())
+  expect not states.any(state => state.spot.is_in(garden.pool))
+  expect states[199].items.all(item => item.place == :indoors)
+}
+
+test "a careful neighbour makes two trips, and can always see" (seed: Int) {
+  garden = garden_for(seed)
+  states = lived(garden, "run carefully when drops 1", View { drops: 1, pool: garden.pool })
+  expect activities(states) == [:startled, :fetching, :carrying, :fetching, :carrying, :indoors]
+  expect not states.any(state => state.is_blind() or state.spot.is_in(garden.pool))
+  expect states.all(state => 0 <= state.spot.x < ground.garden_width)
+}
+
+test "a bluffer strolls out once, and touches nothing" {
+  states = lived(garden_for(1), "bluff when clouds 3, run when drops 1", View { clouds: 3 })
+  expect activities(states) == [:bluffing, :sauntering_back, :sitting]
+  expect states[199].items.all(item => item.place == :line)
+}
+
+test "only someone who needed the runners has followed them" {
+  rule = habit("run when runners 2 or drops 1").run
+  expect decide(rule, View { runners: [4] }, false) is none
+  expect decide(rule, View { runners: [1, 4] }, false)?.followed == [1, 4]
+  expect decide(rule, View { runners: [1, 4], drops: 1 }, false)?.followed == []
+}
+
+test "a fall spills the top of the armful and no more" {
+  var items = washing.wash.map(kind => Item(kind))
+  for edit item in items { item.snatch() }
+  var gran = Neighbour { spot: Spot { x: 0, y: 0 }, items }
+  gran.fall_in(Spot { x: 5, y: 5 })
+  expect gran.items.map(item => item.place) == [:arms, :arms, :pool, :pool, :pool, :pool]
+}
