@@ -1,0 +1,125 @@
+// A season: every storm is played once for each way round the terrace.
+import random
+import ./habits { Entrant }
+import ./inquiry { Stampede }
+import ./play { Conditions, LeadChange, Match }
+import ./washing
+
+// Says which place in a storm's draw has this garden on this turn.
+fn occupant(count: Size, turn: Size, garden: Size) -> Size {
+  require turn < count and garden < count
+  claim result < count
+
+  if garden + turn < count { garden + turn } else { garden + turn - count }
+}
+
+// Over a storm's turns, everyone has each garden exactly once.
+pub proof fn everyone_has_every_garden(count: Size, place: Size, garden: Size, turn: Size) {
+  require place < count and garden < count and turn < count
+
+  claim (occupant(count, turn, garden) == place) == (turn == (place - garden).floor_mod(count))
+}
+
+// On each turn, everyone has exactly one garden.
+pub proof fn everyone_plays_every_turn(count: Size, place: Size, garden: Size, turn: Size) {
+  require place < count and garden < count and turn < count
+
+  claim (occupant(count, turn, garden) == place) == (garden == (place - turn).floor_mod(count))
+}
+
+// Calls `visit` with each match's conditions, and the entrant in each of its gardens.
+fn for_each_fixture(seed: Int, storms: Int, count: Size, visit: fn(Conditions, List<Int>)) {
+  for storm in 0..storms {
+    var rng = random.stream(seed, storm)
+    conditions = Conditions(edit rng, count)
+
+    // Taking turns keeps the same people side by side, so there's a new draw for each storm.
+    var draw = List.filled_by(count, entrant => entrant)
+    rng.shuffle(edit draw)
+    for turn in 0..count {
+      visit(conditions, List.filled_by(count, garden => draw[occupant(count, turn, garden)]))
+    }
+  }
+}
+
+pub data Standing {
+  entrant: Entrant,
+  played: Int = 0,
+  won: Int = 0,
+  soaked: Int = 0,  // items that the rain got
+  splashes: Int = 0,
+  stampedes: Int = 0,  // that they started
+  points: Int = 0,
+}
+
+pub data Report {
+  number: Int,  // in the season, from 1
+  game: Match,
+  lead_changes: List<LeadChange>,
+  stampede: Stampede?,
+}
+
+pub fn Report.new(number: Int, take game: Match) -> Report {
+  lead_changes = game.lead_changes()
+  Report { number, lead_changes, stampede: inquiry.investigate(game.outings), game }
+}
+
+fn Report.follower_count(self) -> Int { @stampede?.followers.size else 0 }
+
+fn Standing.record(edit self, report: Report, garden: Int) {
+  game = report.game
+  items = game.frames[game.whistle()][garden].items
+  @played += 1
+  @points += washing.score(items)
+  @soaked += items.count(item => item.is_wet and item.place != :pool)
+  if play.outright_leader(game.scores(game.whistle())) == garden { @won += 1 }
+  for moment in 0..=game.whistle() {
+    if game.is_splash(garden, moment) { @splashes += 1 }
+  }
+
+  if report.follower_count() > 0 and report.stampede?.start.garden == garden { @stampedes += 1 }
+}
+
+// Keeps the best match so far, and how many lead changes each match had.
+type Shortlist { best: Report? = none, counts: List<Int> = [] }
+  claim (@best is none) == @counts.is_empty()
+  claim if @best is some(best) { @counts.all(count => count <= best.lead_changes.size) }
+
+// A tie goes to the bigger stampede, and then to the earlier match.
+fn Shortlist.offer(edit self, take report: Report) {
+  claim @counts == old @counts + [(old report).lead_changes.size]
+  claim identical(@best, old @best) or @best is some(best) and identical(best, old report)
+
+  count = report.lead_changes.size
+  is_better = match @best {
+    none => true
+    some(best) => count > best.lead_changes.size
+      or (count == best.lead_changes.size and report.follower_count() > best.follower_count())
+  }
+
+  @counts.push(count)
+  if is_better { @best = report }
+}
+
+pub data Season {
+  storms: Int,
+  matches: Int,
+  league: List<Standing>,  // best first
+  highlight: Report,
+}
+
+pub fn play_season(entrants: [Entrant], seed: Int, storms: Int) -> Season {
+  require entrants.size >= 1 and storms >= 1
+
+  var league = entrants.map(entrant => Standing { entrant }), shortlist = Shortlist {}
+  for_each_fixture(seed, storms, entrants.size, (conditions, lineup) => {
+    game = play.play(conditions, lineup.map(entrant => entrants[entrant]))
+    report = Report(shortlist.counts.size + 1, game)
+    for garden, entrant in lineup { league[entrant].record(report, garden) }
+    shortlist.offer(report)
+  })
+
+  league.sort_by(standing => (-standing.points, -standing.won))
+  highlight = shortlist.best else panic("a season has at least one match")
+  Season { storms, matches: shortlist.counts.size, league, highlight }
+}
