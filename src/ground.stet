@@ -57,7 +57,7 @@ fn on_line(left: Int, along: Int) -> Spot {
   Spot { x: left + 10 + along, y: 255 - along * 13 / 16 }
 }
 
-// Lays out a garden for one storm. The children leave the pool in the way about half of the time.
+// Lays out a garden for one storm. The children leave the pool in the way about two times in five.
 fn lay_out_garden(edit rng: random.Rng, left: Int) -> Garden {
   var kinds = copy washing.wash, pegs = List<Peg>(), along = 3
   rng.shuffle(edit kinds)
@@ -71,7 +71,7 @@ fn lay_out_garden(edit rng: random.Rng, left: Int) -> Garden {
     left,
     door: Spot { x: left + 42, y: 0 },
     deckchair: Spot { x: left + rng.between(128, 150), y: rng.between(205, 245) },
-    pool: Spot { x: left + rng.between(70, 144), y: rng.between(42, 58) },
+    pool: Spot { x: left + rng.between(84, 150), y: rng.between(42, 58) },
     line: Segment { from: on_line(left, 0), to: on_line(left, 160) },
     pegs,
   }

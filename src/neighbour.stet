@@ -5,16 +5,16 @@ import ./habits { Habit, Rule, Senses, Trigger }
 import ./washing { Item }
 
 // An armful that's any taller hides everything.
-pub const eye_level = 22
+pub const eye_level = 26
 
 const running_stride = 12
-const careful_stride = 10
+const careful_stride = 9
 const strolling_stride = 5
 
 // These are counts of moments.
 const reaction_time = 4
 const snatching_time = 1
-const floundering_time = 14
+const floundering_time = 12
 
 // From over the fence, a stroll with an empty basket is as alarming as the real thing.
 pub table Activity | is_alarming: Bool | is_watching: Bool {

@@ -64,5 +64,5 @@ test "a fall spills the top of the armful and no more" {
   for edit item in items { item.snatch() }
   var gran = Neighbour { spot: Spot { x: 0, y: 0 }, items }
   gran.fall_in(Spot { x: 5, y: 5 })
-  expect gran.items.map(item => item.place) == [:arms, :arms, :pool, :pool, :pool, :pool]
+  expect gran.items.map(item => item.place) == [:arms, :arms, :arms, :pool, :pool, :pool]
 }

@@ -4,12 +4,12 @@ import ./habits { BadEntry, Entrant }
 
 // They're written just as a user's entries are.
 const regulars: List<Text> = [
-  "Mrs Nimbus: run carefully when clouds 9",
+  "Mrs Nimbus: run carefully when clouds 7",
   "Bald Derek: run when drops 1",
   "Dot: run when runners 2",
   "Sly Sid: bluff when clouds 5, run when drops 2",
   "Nervous Nell: run when runners 1",
-  "The Major: run carefully when seconds 14",
+  "The Major: run when seconds 15 or runners 3",
   "Auntie Pru: run when clouds 6 and runners 1",
 ]
 

@@ -50,7 +50,7 @@ pub fn brew(edit rng: random.Rng, gardens: [Garden]) -> Storm {
   blackens = arrives + rng.between(10, 50)
   clouds.push(Cloud { arrives, leaves: blackens, darkness: rng.between(6, 8) })
   spits = blackens + rng.between(0, 30)
-  downpour = spits + rng.between(30, 95)
+  downpour = spits + rng.between(45, 100)
 
   var storm = Storm { wind, clouds, downpour, exposures: [], whistle: downpour }
   for garden in gardens {
