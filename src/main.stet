@@ -2,23 +2,25 @@ import cli
 import io
 import system
 import ./regulars
+import ./replay
 import ./results
 import ./season
 
 type StormCount = Int where it >= 1, "has to be 1 or more"
 
-// Plays a season of the Back Garden Laundry Cup.
+// Plays a season of the Back Garden Laundry Cup, and saves its best match as an animated SVG.
 //
 // Enter a neighbour as in --enter "Gran: run when clouds 7 and runners 1 or drops 2". The triggers
 // are clouds N (darkness, 1 to 9), drops N (felt), runners N (in sight) and seconds N. Write "run
 // carefully when" to make two trips, and add "bluff when ...," to stroll out with an empty basket.
 data Options {
   enter: List<Text>,        // add a neighbour, as often as you like
+  out: cli.File?,           // where to save the highlight (laundry-cup.svg by default)
   seed: Int = 1,            // picks the season's weather
   storms: StormCount = 12,  // each is played once for every neighbour
 }
 
-Options is cli.Cli { enter as "-e --enter ENTRY" }
+Options is cli.Cli { enter as "-e --enter ENTRY", out as "-o --out FILE" }
 
 fn complain(exit_code: u8, message: Str) -> u8 {
   io.report(exit_code, "laundry-cup: {system.unquoted_line(message)}")
@@ -28,6 +30,11 @@ fn main() -> u8 {
   options = cli.read<Options>("laundry-cup") catch e { return cli.report(e) }
   entrants = regulars.field_with(options.enter) catch bad { return complain(2, bad.problem) }
   played = season.play_season(entrants, options.seed, options.storms)
+  out: Path = if options.out is some(file) { file.path() } else { "laundry-cup.svg" }
+  io.save_or_print(out, add => add(replay.svg(played))) catch e {
+    return complain(1, "can't save the highlight: {e}")
+  }
+
   io.write_stdout(results.text(played)) catch e { return complain(1, "the results were lost: {e}") }
 
   0

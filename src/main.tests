@@ -30,3 +30,16 @@ test "a wrong command line is refused" with scenarios {
     }
   })
 }
+
+test "the highlight is saved where it's asked for" with scenarios {
+  with_tool(() => {
+    expect run_command("--storms 1").exit_code == 0
+    expect run_command("--storms 1 -o again.svg").exit_code == 0
+    svg = scenarios.read_file("laundry-cup.svg") else ""
+    expect svg.starts_with("<svg xmlns=") and scenarios.read_file("again.svg") == svg
+    expect run_command("--storms 1 -o nowhere/cup.svg") == CommandResult {
+      exit_code: 1,
+      stderr: "laundry-cup: can't save the highlight: \"nowhere/cup.svg\": no such file or folder\n",
+    }
+  })
+}

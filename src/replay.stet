@@ -1,0 +1,36 @@
+// The highlight, as one SVG file that plays by itself and needs no script.
+import markup
+import ./director
+import ./ground
+import ./results
+import ./scenery
+import ./season { Season }
+
+const props: Html = embed "props.svg"
+
+const stage_height = scenery.sky_height + ground.garden_depth
+
+pub fn svg(played: Season) -> Text {
+  game = played.highlight.game
+  programme = director.direct(played.highlight)
+  reel = programme.reel
+  (width, height) = (scenery.width(game), stage_height)
+  stage: Html = """
+    <g transform='translate(0 {scenery.sky_height})'>
+    {scenery.backdrop(game)}
+    {scenery.weather_over(game, reel)}
+    </g>
+    """
+
+  picture: Html = """
+    <svg xmlns='http://www.w3.org/2000/svg' viewBox='0 0 {width} {height}'
+      font-family='Helvetica, Arial, sans-serif' style='background: #101728'>
+    <title>The Back Garden Laundry Cup. {results.headline(played)}</title>
+    <defs>{props}</defs>
+    <svg width='{width}' height='{stage_height}'>{stage}</svg>
+    </svg>
+
+    """
+
+  picture.xml()
+}
