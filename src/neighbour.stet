@@ -12,7 +12,7 @@ const careful_stride = 9
 const strolling_stride = 5
 
 // These are counts of moments.
-const reaction_time = 4
+pub const reaction_time = 4
 const snatching_time = 1
 const floundering_time = 12
 

@@ -1,7 +1,9 @@
 // The highlight, as one SVG file that plays by itself and needs no script.
 import markup
 import ./director
+import ./figures
 import ./ground
+import ./laundry
 import ./results
 import ./scenery
 import ./season { Season }
@@ -15,9 +17,17 @@ pub fn svg(played: Season) -> Text {
   programme = director.direct(played.highlight)
   reel = programme.reel
   (width, height) = (scenery.width(game), stage_height)
+  var gardens = List<Html>()
+  for garden in 0..game.players.size {
+    gardens.push(laundry.on_line(game, reel, garden))
+    gardens.push(laundry.in_pool(game, reel, garden))
+    gardens.push(figures.owner(game, reel, garden))
+  }
+
   stage: Html = """
     <g transform='translate(0 {scenery.sky_height})'>
     {scenery.backdrop(game)}
+    {gardens}
     {scenery.weather_over(game, reel)}
     </g>
     """
