@@ -47,3 +47,9 @@
 <g id="whistling"><use href="#bubble"/><path d="M1 5V-8l6 4" fill="none" stroke="#222" stroke-width="2"/><circle cx="-2" cy="5" r="3.6" fill="#222"/></g>
 <g id="splash"><path d="M-26-2l-12-24 16 12-2-26 14 22 10-28 10 28 14-22-2 26 16-12-12 24q-26 14-52 0z" fill="#bdeeff" fill-opacity=".85" stroke="#fff"/><text y="-66" text-anchor="middle" font-size="19" font-weight="bold" fill="#fff" stroke="#1668b0" stroke-width="5" paint-order="stroke" transform="rotate(-8)">SPLOSH!</text></g>
 <g id="pigeon"><path d="M-20-4l10 2q10-8 20-2-2 12-20 7z" fill="#98a1b3"/><circle cx="11" cy="-5" r="5" fill="#6d7890"/><path d="M15-6l6 2-6 1z" fill="#f4a340"/><circle cx="12" cy="-6" r="1.2" fill="#fff"/><path d="M-7-2l-3-16 14 14z" fill="#d5dae4"/></g>
+
+<!-- The scoreboard. A counter slides a strip of digits, 40 apart, behind a window. -->
+<clipPath id="window"><rect x="-10" y="-26" width="20" height="32"/></clipPath>
+<g id="digits" font-size="28" font-weight="bold" text-anchor="middle"><text>0</text><text y="40">1</text><text y="80">2</text><text y="120">3</text><text y="160">4</text><text y="200">5</text><text y="240">6</text><text y="280">7</text><text y="320">8</text><text y="360">9</text></g>
+<g id="tick"><circle r="6" fill="#22b35b"/><path d="M-3 0l2 3 4-6" fill="none" stroke="#fff" stroke-width="1.8"/></g>
+<path id="crown" d="M-13 0l-3-18 9 8 7-12 7 12 9-8-3 18z" fill="#ffd43b"/>

@@ -6,6 +6,7 @@ import ./ground
 import ./laundry
 import ./results
 import ./scenery
+import ./scoreboard
 import ./season { Season }
 
 const props: Html = embed "props.svg"
@@ -16,7 +17,7 @@ pub fn svg(played: Season) -> Text {
   game = played.highlight.game
   programme = director.direct(played.highlight)
   reel = programme.reel
-  (width, height) = (scenery.width(game), stage_height)
+  (width, height) = (scenery.width(game), stage_height + scoreboard.height)
   var gardens = List<Html>()
   for garden in 0..game.players.size {
     gardens.push(laundry.on_line(game, reel, garden))
@@ -37,7 +38,12 @@ pub fn svg(played: Season) -> Text {
       font-family='Helvetica, Arial, sans-serif' style='background: #101728'>
     <title>The Back Garden Laundry Cup. {results.headline(played)}</title>
     <defs>{props}</defs>
-    <svg width='{width}' height='{stage_height}'>{stage}</svg>
+    <clipPath id='stage'><rect width='{width}' height='{stage_height}'/></clipPath>
+    <g clip-path='url(#stage)'>{stage}</g>
+    <rect y='{stage_height}' width='{width}' height='{height - stage_height}' fill='#101728'/>
+    <g transform='translate(0 {stage_height})'>{scoreboard.panels(game, reel)}</g>
+    <rect x='{width - 92}' y='12' width='80' height='34' rx='6' fill='#101728'/>
+    <g transform='translate({width - 68} 38) scale(.9)'>{scoreboard.clock(game, reel)}</g>
     </svg>
 
     """

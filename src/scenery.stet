@@ -110,5 +110,8 @@ fn downpour(game: Match, reel: Film) -> Html {
   })
 
   depth = ground.garden_depth - cloud_level
-  "<svg y='{cloud_level}' width='{width(game)}' height='{depth}'>{falling}</svg>"
+  """
+    <clipPath id='under-clouds'><rect y='{cloud_level}' width='{width(game)}' height='{depth}'/></clipPath>
+    <g clip-path='url(#under-clouds)'>{falling}</g>
+    """
 }
