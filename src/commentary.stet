@@ -1,0 +1,180 @@
+// What the pundits say. Peg calls the action, and Les has opinions.
+import ./film { Film, Span }
+import ./play { Match, Outing }
+import ./season { Report }
+import ./washing
+
+// These are in milliseconds of film.
+const reading_time = 2300
+const longest_showing = 4500
+const tolerable_delays = [0, 500, 1000]
+
+pub type Pundit = peg | les
+pub data Caption { span: Span, pundit: Pundit, words: Text }
+
+// When remarks clash, the news that's earlier in this list wins.
+type News = start | splash | lead | panic | outing | colour
+
+data Remark { moment: Int, news: News, pundit: Pundit, words: Text }
+
+// Says why someone set off, as in "felt a drop".
+pub fn motive(game: Match, outing: Outing) -> Text {
+  decision = outing.decision
+  if decision.is_bluff { return "strolled out with an empty basket" }
+  match decision.followed.map(garden => game.players[garden].name) {
+    [] => {}
+    [one] => return "saw {one} heading for the washing"
+    [one, other] => return "saw {one} and {other} heading for the washing"
+    else => return "saw {decision.followed.size} neighbours heading for the washing"
+  }
+
+  // Of several triggers, a drop is the most newsworthy, and the time the least.
+  senses = decision.reason.map(trigger => trigger.sense)
+  if senses.has(:drops) {
+    is_pigeon = game.conditions.storm.exposures[outing.garden].pigeon == outing.moment
+    return if is_pigeon { "mistook a pigeon's offering for rain" } else { "felt a drop" }
+  }
+
+  if senses.has(:clouds) { "didn't like the look of that cloud" } else { "went by the clock" }
+}
+
+// Gardens take turns with the wordings, so that neighbours don't get the same joke.
+fn one_of(garden: Int, wordings: [Text]) -> Text { wordings[garden % wordings.size] }
+
+fn outing_remark(report: Report, outing: Outing) -> Remark {
+  name = report.game.players[outing.garden].name
+  why = motive(report.game, outing)
+  is_following = not outing.decision.followed.is_empty()
+  words = if outing.decision.is_bluff {
+    "{name} is off to the line... with an empty basket! Oh, that's cynical."
+  } else if is_following {
+    one_of(outing.garden, [
+      "{name} {why}, and isn't stopping to ask why!",
+      "{name} {why}. It's spreading, Les!",
+      "Panic! {name} {why}.",
+    ])
+  } else {
+    one_of(outing.garden, ["{name} {why}, and is away!", "There goes {name}, who {why}!"])
+  }
+
+  news: News = if report.stampede?.start == outing {
+    :start
+  } else if is_following {
+    :panic
+  } else {
+    :outing
+  }
+
+  Remark { moment: outing.moment, news, pundit: :peg, words }
+}
+
+// Returns what's worth saying about one garden at one moment, apart from its outings.
+fn incident(game: Match, garden: Int, now: Int) -> (News, Text)? {
+  name = game.players[garden].name
+  (before, after) = (game.frames[now - 1][garden], game.frames[now][garden])
+  if game.is_splash(garden, now) {
+    return (
+      :splash,
+      one_of(garden, [
+        "{name} has found the paddling pool. Lovely entry, hardly a ripple.",
+        "Into the pool goes {name}! At this level you have to know where your duck is.",
+        "You can't coach that. {name}, full tilt, straight into the shallow end.",
+        "{name} is in the pool, and that's a second rinse nobody asked for.",
+      ]),
+    )
+  }
+
+  if after.is_blind() and not before.is_blind() {
+    return (:colour, "That's a tall armful. {name} is navigating from memory now.")
+  }
+
+  if washing.score(before.items) > 0 and after.items.all(item => item.is_wet) {
+    excuse = if after.activity == :sitting {
+      "Still in the deckchair, too."
+    } else {
+      "Heartbreaking."
+    }
+
+    return (:panic, "{name} has lost the lot, down to the last sock. {excuse}")
+  }
+
+  if after.activity == :indoors and before.activity != :indoors {
+    dry = after.items.count(item => not item.is_wet)
+    return (
+      :colour,
+      one_of(garden, [
+        "{name} is home with {dry} of {after.items.size} dry, and the kettle's on.",
+        "{dry} of {after.items.size} dry for {name}. It's a game of two sheets, Peg.",
+      ]),
+    )
+  }
+
+  none
+}
+
+fn remarks(report: Report) -> List<Remark> {
+  game = report.game
+  var all = game.outings.map(outing => outing_remark(report, outing))
+  for index, change in report.lead_changes {
+    (from, to) = (game.players[change.from].name, game.players[change.to].name)
+    words = one_of(index, [
+      "{to} takes the lead from {from}!",
+      "And now {to} is in front! {from} has been hung out to dry.",
+      "The lead changes hands again! {to} goes past {from}.",
+    ])
+
+    all.push(Remark { moment: change.moment, news: :lead, pundit: :peg, words })
+  }
+
+  for now in 1..=game.whistle() {
+    for garden in 0..game.players.size {
+      (news, words) = incident(game, garden, now) else continue
+      all.push(Remark { moment: now, news, pundit: :les, words })
+    }
+  }
+
+  rain = "Here comes the rain! {game.players[0].name}'s end gets it first."
+  all.push(Remark {
+    moment: game.conditions.storm.downpour,
+    news: :panic,
+    pundit: :peg,
+    words: rain,
+  })
+
+  all
+}
+
+// Fits as many remarks into the live part of the film as can be read, the biggest news first.
+pub fn live(report: Report, reel: Film, play_span: Span) -> List<Caption> {
+  var captions = List<Caption>()
+  for remark in remarks(report).sorted_by(remark => (Int(remark.news), remark.moment)) {
+    for delay in tolerable_delays {
+      start = reel.time_of(remark.moment) + delay
+      is_clear = captions.all(other => (other.span.start - start).abs() >= reading_time)
+      if not is_clear or start + reading_time > play_span.end { continue }
+      span = Span { start, end: min(start + longest_showing, play_span.end) }
+      captions.push(Caption { span, pundit: remark.pundit, words: remark.words })
+      break
+    }
+  }
+
+  captions.sort_by(caption => caption.span.start)
+  for at in 1..captions.size {
+    captions[at - 1].span.end = min(captions[at - 1].span.end, captions[at].span.start)
+  }
+
+  captions
+}
+
+pub fn full_time(game: Match) -> Text {
+  scores = game.scores(game.whistle())
+  if play.outright_leader(scores) is some(winner) {
+    return "Full time! {game.players[winner].name} wins it with {scores[winner]} points."
+  }
+
+  if scores.all(score => score == 0) {
+    "Full time, and it's a washout!"
+  } else {
+    "Full time, and it's a dead heat!"
+  }
+}
