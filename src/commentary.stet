@@ -38,23 +38,24 @@ pub fn motive(game: Match, outing: Outing) -> Text {
   if senses.has(:clouds) { "didn't like the look of that cloud" } else { "went by the clock" }
 }
 
-// Gardens take turns with the wordings, so that neighbours don't get the same joke.
-fn one_of(garden: Int, wordings: [Text]) -> Text { wordings[garden % wordings.size] }
+// The wordings take turns, so that a joke isn't told twice running.
+fn one_of(turn: Int, wordings: [Text]) -> Text { wordings[turn % wordings.size] }
 
 fn outing_remark(report: Report, outing: Outing) -> Remark {
   name = report.game.players[outing.garden].name
   why = motive(report.game, outing)
+  turn = report.game.outings.count(other => other.moment < outing.moment)
   is_following = not outing.decision.followed.is_empty()
   words = if outing.decision.is_bluff {
     "{name} is off to the line... with an empty basket! Oh, that's cynical."
   } else if is_following {
-    one_of(outing.garden, [
+    one_of(turn, [
       "{name} {why}, and isn't stopping to ask why!",
       "{name} {why}. It's spreading, Les!",
       "Panic! {name} {why}.",
     ])
   } else {
-    one_of(outing.garden, ["{name} {why}, and is away!", "There goes {name}, who {why}!"])
+    one_of(turn, ["{name} {why}, and is away!", "There goes {name}, who {why}!"])
   }
 
   news: News = if report.stampede?.start == outing {
@@ -73,9 +74,10 @@ fn incident(game: Match, garden: Int, now: Int) -> (News, Text)? {
   name = game.players[garden].name
   (before, after) = (game.frames[now - 1][garden], game.frames[now][garden])
   if game.is_splash(garden, now) {
+    in_pools = game.frames[now].count(player => player.items.any(item => item.place == :pool))
     return (
       :splash,
-      one_of(garden, [
+      one_of(in_pools, [
         "{name} has found the paddling pool. Lovely entry, hardly a ripple.",
         "Into the pool goes {name}! At this level you have to know where your duck is.",
         "You can't coach that. {name}, full tilt, straight into the shallow end.",
@@ -99,12 +101,14 @@ fn incident(game: Match, garden: Int, now: Int) -> (News, Text)? {
   }
 
   if after.activity == :indoors and before.activity != :indoors {
+    at_home = game.frames[now].count(player => player.activity == :indoors)
     dry = after.items.count(item => not item.is_wet)
     return (
       :colour,
-      one_of(garden, [
+      one_of(at_home, [
         "{name} is home with {dry} of {after.items.size} dry, and the kettle's on.",
         "{dry} of {after.items.size} dry for {name}. It's a game of two sheets, Peg.",
+        "{name} shuts the door on {dry} dry. Nothing to do now but twitch the curtains.",
       ]),
     )
   }

@@ -61,8 +61,7 @@ pub fn svg(played: Season) -> Text {
     <rect y='{stage_height}' width='{width}' height='{height - stage_height}' fill='#101728'/>
     <g transform='translate(0 {stage_height})'>{scoreboard.panels(game, reel)}</g>
     <g transform='translate(0 {caption_top})'>{captions}</g>
-    <rect x='{width - 92}' y='12' width='80' height='34' rx='6' fill='#101728'/>
-    <g transform='translate({width - 68} 38) scale(.9)'>{scoreboard.clock(game, reel)}</g>
+    <g transform='translate({width - 12} 12)'>{scoreboard.clock(played.highlight, reel)}</g>
     </svg>
 
     """

@@ -6,6 +6,7 @@ import ./laundry { item_at }
 import ./lettering { fitted }
 import ./play { Match }
 import ./scenery { prop }
+import ./season { Report }
 import ./washing
 
 pub const height = 116
@@ -13,27 +14,42 @@ pub const height = 116
 const digit_width = 16
 const digit_spacing = 40  // on the strip in props.svg
 
-// Shows a number for each moment, padded with zeros to the width of the largest.
-fn counter(reel: Film, values: [Int]) -> Html {
-  places = "{values.max() else 0}".size
-  Html.join(List.filled_by(places, place => {
-    unit = 10.pow(places - 1 - place)
-    strip = reel.placed(:jump, "<use href='#digits'/>", now => Spot {
-      x: 0,
-      y: -(values[now] / unit % 10) * digit_spacing,
+// Shows a number for each moment, with its last digit at x = 0.
+fn counter(reel: Film, values: [Int], has_tenths: Bool = false) -> Html {
+  blank = 10  // just past the end of the strip
+  var windows = List<Html>()
+  for place in reverse 0.."{values.max() else 0}".size {
+    unit = 10.pow(place)
+    is_tenths_or_units = place == 0 or (place == 1 and has_tenths)
+    strip = reel.placed(:jump, "<use href='#digits'/>", now => {
+      digit = if values[now] < unit and not is_tenths_or_units {
+        blank
+      } else {
+        values[now] / unit % 10
+      }
+
+      Spot { x: 0, y: -digit * digit_spacing }
     })
 
-    window: Html =
-      "<g transform='translate({place * digit_width} 0)' clip-path='url(#window)'>{strip}</g>"
-    window
-  }))
+    x = -place * digit_width - if has_tenths and place > 0 { 8 } else { 0 }
+    windows.push("<g transform='translate({x} 0)' clip-path='url(#window)'>{strip}</g>")
+  }
+
+  if has_tenths { windows.push("<circle cx='-12' cy='-2' r='2.2'/>") }
+  Html.join(windows)
 }
 
-// It counts moments, with a point before the last digit to make them seconds.
-pub fn clock(game: Match, reel: Film) -> Html {
-  point = ("{game.whistle()}".size - 1) * digit_width - 8
-  digits = counter(reel, List.filled_by(game.frames.size, now => now))
-  "<g class='clock' fill='#fff'>{digits}<circle cx='{point}' cy='1' r='2'/></g>"
+// The lead changes so far, and the time in seconds. Its right edge is at x = 0.
+pub fn clock(report: Report, reel: Film) -> Html {
+  moments = List.filled_by(report.game.frames.size, now => now)
+  changes = moments.map(now => report.lead_changes.count(change => change.moment <= now))
+  """
+    <rect x='-262' width='262' height='34' rx='6' fill='#101728'/>
+    <text x='-250' y='22' font-size='13' font-weight='bold' fill='#ffd43b'>LEAD CHANGES</text>
+    <g class='changes' transform='translate(-116 26) scale(.85)' fill='#ffd43b'>{counter(reel, changes)}</g>
+    <g class='clock' transform='translate(-18 26) scale(.85)' fill='#fff'>
+    {counter(reel, moments, has_tenths: true)}</g>
+    """
 }
 
 // One small picture for each item, which is ticked when it's safe and dripping when it's wet.
@@ -79,7 +95,7 @@ pub fn panels(game: Match, reel: Film) -> Html {
       <rect x='4' y='4' width='172' height='24' rx='6' fill='{scenery.colour(garden)}'/>
       <g class='g{garden}-name' font-weight='bold'>{fitted(player.name, 90, 22, 16, 160)}</g>
       <g fill='#b9c6e4'>{fitted(player.habit.text(), 90, 42, 12, 172)}</g>
-      <g class='g{garden}-score' transform='translate(66 71)'>{score}</g>
+      <g class='g{garden}-score' transform='translate(112 71)'>{score}</g>
       {tally(game, reel, garden)}{reel.shown(leading, now => leaders[now] == garden)}</g>
       """)
   }

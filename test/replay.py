@@ -59,7 +59,7 @@ class Screen:
 
     def number(self, mark, time):
         shifts = [re.findall(r"\d+", value_at(strip, "transform", time)) for strip in self.strips(mark)]
-        return int("".join(str(int(shift[1]) // 40) for shift in shifts))
+        return int("".join(str(int(shift[1]) // 40 % 10) for shift in shifts))
 
     def ticks(self):
         """A time just after each change of the clock."""
@@ -112,6 +112,7 @@ def check(*arguments):
         assert crowned == (ahead if len(ahead) == 1 else [])
         if crowned and crowned != leaders[-1:]:
             leaders += crowned
+        assert screen.number("changes", time) == len(leaders[1:])
 
     for garden in gardens:
         washing = []
