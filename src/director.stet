@@ -1,32 +1,106 @@
-// The running order of the highlight.
+// The running order of the highlight: the match, and then the inquiry.
+import ./camera { Camera }
 import ./commentary { Caption, Pundit }
 import ./film { Film, Span }
+import ./inquiry { Stampede }
+import ./play { Match, Outing }
+import ./results
+import ./scenery
 import ./season { Report }
 
 // These are milliseconds of film for each moment of the match.
 const quiet_pace = 70
 const action_pace = 140
+const slow_pace = 380
 
-pub data Programme { reel: Film, captions: List<Caption> = [] }
+// The inquiry hears from this many followers, and takes the rest as read.
+const most_witnesses = 4
+
+// What's laid over the picture.
+pub type Graphic =
+  | badge(Text)
+  | ring(Int)  // round this garden's owner
+  | sight_lines(Outing)
+  | stamp(Text)
+
+pub data Cue { span: Span, graphic: Graphic }
+
+pub data Programme {
+  reel: Film,
+  camera: Camera,
+  captions: List<Caption> = [],
+  cues: List<Cue> = [],
+}
 
 fn Programme.say(edit self, span: Span, pundit: Pundit, take words: Text) {
   @captions.push(Caption { span, pundit, words })
 }
 
+fn Programme.cue(edit self, span: Span, take graphic: Graphic) { @cues.push(Cue { span, graphic }) }
+
+fn Programme.since(self, start: Int) -> Span { Span { start, end: @reel.length } }
+
+// Turns the camera on these gardens' owners, wherever they go between two moments.
+fn Programme.close_in(edit self, game: Match, gardens: [Int], from: Int, to: Int) {
+  spots = game.frames[from..to + 1].flat_map(frame => gardens.map(garden => frame[garden].spot))
+  @camera.move(@reel.length, camera.framing(spots, scenery.width(game)))
+}
+
 fn Programme.show_match(edit self, report: Report) {
   game = report.game
+  start = @reel.length
 
   // Hurry through the part where everyone is just sitting there.
   first_move = game.outings.first()?.moment else game.conditions.storm.downpour
   action = max(first_move - 10, 0)
-  quiet = @reel.roll(0, action, quiet_pace)
-  busy = @reel.roll(action, game.whistle(), action_pace)
-  @captions.append(commentary.live(report, @reel, Span { start: quiet.start, end: busy.end }))
-  @say(@reel.hold(game.whistle(), 3500), :peg, commentary.full_time(game))
+  _ = @reel.roll(0, action, quiet_pace)
+  _ = @reel.roll(action, game.whistle(), action_pace)
+  @captions.append(commentary.live(report, @reel, @since(start)))
+  @cue(@since(start), :badge("MATCH {report.number}"))
+
+  full_time = @reel.hold(game.whistle(), 3500)
+  @say(full_time, :peg, commentary.full_time(game))
+  @cue(full_time, :badge("FULL TIME"))
+}
+
+fn Programme.show_inquiry(edit self, report: Report, stampede: Stampede) {
+  game = report.game
+  culprit = stampede.start
+  name = game.players[culprit.garden].name
+  (from, to) = (max(culprit.moment - 5, 0), min(culprit.moment + 7, game.whistle()))
+  start = @reel.length
+
+  @close_in(game, [culprit.garden], from, to)
+  @say(@reel.hold(from, 2600), :peg, "The stewards want another look. Who started all that?")
+  why = commentary.motive(game, culprit)
+  @say(@reel.roll(from, to, slow_pace), :les, "Watch this, Peg. {name} {why}.")
+  for follower in stampede.followers.first_items(most_witnesses) { @hear_witness(game, follower) }
+
+  @close_in(game, [culprit.garden], to, to)
+  verdict = @reel.hold(to, 4200)
+  @say(verdict, :peg, "The verdict: {results.verdict(report)}")
+  stamp = if stampede.followers.is_empty() { "NO STAMPEDE" } else { "GUILTY" }
+  @cue(Span { start: verdict.start + 900, end: verdict.end }, :stamp(stamp))
+  @cue(Span { start: start + 1500, end: verdict.end }, :ring(culprit.garden))
+  @cue(@since(start), :badge("STEWARDS' INQUIRY: SLOW MOTION"))
+}
+
+// Freezes on what a follower saw, and then lets them go.
+fn Programme.hear_witness(edit self, game: Match, follower: Outing) {
+  looked = follower.moment - 1
+  (from, to) = (max(looked - 3, 0), min(looked + 4, game.whistle()))
+  start = @reel.length
+  @close_in(game, follower.decision.followed + [follower.garden], from, to)
+  _ = @reel.roll(from, looked, slow_pace)
+  @cue(@reel.hold(looked, 1600), :sight_lines(follower))
+  _ = @reel.roll(looked, to, slow_pace)
+  name = game.players[follower.garden].name
+  @say(@since(start), :les, "Freeze it there! {name} {commentary.motive(game, follower)}.")
 }
 
 pub fn direct(report: Report) -> Programme {
-  var programme = Programme { reel: Film() }
+  var programme = Programme { reel: Film(), camera: Camera() }
   programme.show_match(report)
+  if report.stampede is some(stampede) { programme.show_inquiry(report, stampede) }
   programme
 }

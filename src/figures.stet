@@ -4,11 +4,11 @@ import ./film { Film }
 import ./ground { Spot }
 import ./habits { Habit }
 import ./laundry
-import ./neighbour
+import ./neighbour { Neighbour }
 import ./play { Match }
 import ./scenery { prop }
 
-pub const head_height = 50
+const head_height = 50
 
 type Headgear = shades | binoculars | bald | bowler | frizz | curlers | headscarf
 
@@ -26,6 +26,12 @@ fn headgear(habit: Habit) -> Headgear {
 }
 
 pub fn head(habit: Habit) -> Html { "<use href='#face'/><use href='#{headgear(habit)}'/>" }
+
+// Someone in a deckchair leans back.
+pub fn head_spot(player: Neighbour) -> Spot {
+  (back, down) = if player.activity == :sitting { (12, 5) } else { (0, 0) }
+  Spot { x: player.spot.x + back, y: player.spot.y - head_height + down }
+}
 
 // Returns -1 or 1 for each moment. In a deckchair, people face upwind.
 fn facings(game: Match, garden: Int) -> List<Int> {
@@ -145,8 +151,8 @@ fn falling_drop(game: Match, reel: Film, garden: Int, lands: Int, colour: Str) -
   player = game.frames[lands - 1][garden]
   if not player.activity.is_watching { return "" }
   falling = reel.placed(:glide, prop("drop", tint: colour), now => Spot {
-    x: player.spot.x,
-    y: player.spot.y - head_height - 14 - (lands - now).clamp(0, 5) * 66,
+    x: head_spot(player).x,
+    y: head_spot(player).y - 14 - (lands - now).clamp(0, 5) * 66,
   })
 
   reel.shown(falling, now => lands - 5 <= now <= lands)
@@ -154,10 +160,10 @@ fn falling_drop(game: Match, reel: Film, garden: Int, lands: Int, colour: Str) -
 
 fn pigeon(game: Match, reel: Film, garden: Int) -> Html {
   lands = game.conditions.storm.exposures[garden].pigeon else return ""
-  target = game.frames[lands - 1][garden].spot
+  target = head_spot(game.frames[lands - 1][garden])
   bird = reel.placed(:glide, prop("pigeon"), now => Spot {
     x: target.x + (now - lands + 5) * 30,
-    y: target.y - head_height - 350,
+    y: target.y - 350,
   })
 
   "{bird}{falling_drop(game, reel, garden, lands, "#fff")}"

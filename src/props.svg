@@ -53,3 +53,5 @@
 <g id="digits" font-size="28" font-weight="bold" text-anchor="middle"><text>0</text><text y="40">1</text><text y="80">2</text><text y="120">3</text><text y="160">4</text><text y="200">5</text><text y="240">6</text><text y="280">7</text><text y="320">8</text><text y="360">9</text></g>
 <g id="tick"><circle r="6" fill="#22b35b"/><path d="M-3 0l2 3 4-6" fill="none" stroke="#fff" stroke-width="1.8"/></g>
 <path id="crown" d="M-13 0l-3-18 9 8 7-12 7 12 9-8-3 18z" fill="#ffd43b"/>
+
+<path id="ring" d="M14-82C-30-92-52-58-47-26S-10 20 18 12 52-28 44-54 4-92-22-76"/>

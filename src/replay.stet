@@ -1,19 +1,20 @@
 // The highlight, as one SVG file that plays by itself and needs no script.
 import markup
+import ./camera { stage_height }
 import ./commentary { Caption }
-import ./director
+import ./director { Programme }
 import ./figures
-import ./ground
 import ./laundry
 import ./lettering
+import ./play { Match }
 import ./results
 import ./scenery
 import ./scoreboard
 import ./season { Season }
+import ./telestrator
 
 const props: Html = embed "props.svg"
 
-const stage_height = scenery.sky_height + ground.garden_depth
 const caption_top = stage_height + scoreboard.height
 const caption_height = 54
 
@@ -30,11 +31,41 @@ fn caption_strip(caption: Caption, width: Int) -> Html {
     """
 }
 
-pub fn svg(played: Season) -> Text {
-  game = played.highlight.game
-  programme = director.direct(played.highlight)
+fn badge(words: Str) -> Html {
+  """
+    <rect x='12' y='12' width='{words.size * 12 + 30}' height='34' rx='6' fill='#d81f3d'/>
+    <text x='{words.size * 6 + 27}' y='35' font-size='18' font-weight='bold' text-anchor='middle'
+      fill='#fff'>{words}</text>
+    """
+}
+
+// Some graphics are drawn on the ground and move with the camera, and others stay on the screen.
+data Overlays { on_ground: List<Html> = [], on_screen: List<Html> = [] }
+
+fn overlays(played: Season, programme: Programme) -> Overlays {
+  (game, reel) = (played.highlight.game, programme.reel)
+  middle = scenery.width(game) / 2
+  var all = Overlays {}
+  for cue in programme.cues {
+    match cue.graphic {
+      :ring(garden) =>
+        all.on_ground.push(reel.during(cue.span, telestrator.ring(game, reel, garden)))
+      :sight_lines(follower) => {
+        all.on_ground.push(reel.during(cue.span, telestrator.sight_lines(game, follower)))
+      }
+      :badge(words) => all.on_screen.push(reel.during(cue.span, badge(words)))
+      :stamp(words) => {
+        stamp: Html = "<g transform='translate({middle} 130)'>{telestrator.stamp(words)}</g>"
+        all.on_screen.push(reel.during(cue.span, stamp))
+      }
+    }
+  }
+
+  all
+}
+
+fn stage(game: Match, programme: Programme, markings: [Html]) -> Html {
   reel = programme.reel
-  (width, height) = (scenery.width(game), caption_top + caption_height)
   var gardens = List<Html>()
   for garden in 0..game.players.size {
     gardens.push(laundry.on_line(game, reel, garden))
@@ -42,14 +73,24 @@ pub fn svg(played: Season) -> Text {
     gardens.push(figures.owner(game, reel, garden))
   }
 
-  stage: Html = """
+  scene: Html = """
     <g transform='translate(0 {scenery.sky_height})'>
     {scenery.backdrop(game)}
     {gardens}
     {scenery.weather_over(game, reel)}
+    {Html.join(markings)}
     </g>
     """
 
+  programme.camera.shoot(reel, scene)
+}
+
+pub fn svg(played: Season) -> Text {
+  game = played.highlight.game
+  programme = director.direct(played.highlight)
+  reel = programme.reel
+  (width, height) = (scenery.width(game), caption_top + caption_height)
+  graphics = overlays(played, programme)
   captions = programme.captions.map(each => reel.during(each.span, caption_strip(each, width)))
   picture: Html = """
     <svg xmlns='http://www.w3.org/2000/svg' viewBox='0 0 {width} {height}'
@@ -57,11 +98,12 @@ pub fn svg(played: Season) -> Text {
     <title>The Back Garden Laundry Cup. {results.headline(played)}</title>
     <defs>{props}</defs>
     <clipPath id='stage'><rect width='{width}' height='{stage_height}'/></clipPath>
-    <g clip-path='url(#stage)'>{stage}</g>
+    <g clip-path='url(#stage)'>{stage(game, programme, graphics.on_ground)}</g>
     <rect y='{stage_height}' width='{width}' height='{height - stage_height}' fill='#101728'/>
     <g transform='translate(0 {stage_height})'>{scoreboard.panels(game, reel)}</g>
     <g transform='translate(0 {caption_top})'>{captions}</g>
     <g transform='translate({width - 12} 12)'>{scoreboard.clock(played.highlight, reel)}</g>
+    {graphics.on_screen}
     </svg>
 
     """

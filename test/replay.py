@@ -88,11 +88,12 @@ def check(*arguments):
     gardens, pegs = range(len(rows)), range(6)
 
     points = [[0 for _ in pegs] for _ in gardens]
-    seen, leaders = [], []
+    seen, leaders, circled = [], [], set()
     for time in screen.ticks():
         moment = screen.number("clock", time)
         items = [[screen.item(garden, peg, time) for peg in pegs] for garden in gardens]
         scores = [screen.number(f"g{garden}-score", time) for garden in gardens]
+        circled |= {garden for garden in gardens if screen.visible(f"g{garden}-ring", time)}
         if moment < len(seen):
             assert seen[moment] == (items, scores), f"moment {moment} differs when it's shown again"
             continue
@@ -123,6 +124,8 @@ def check(*arguments):
         name = "".join(screen.marked[f"g{garden}-name"][0].itertext())
         assert rows[garden] == [str(garden + 1), name, str(sum(points[garden])), ", ".join(washing)]
     assert f"with {len(leaders) - 1} lead change" in printed
+    (culprit,) = circled
+    assert re.search(f"INQUIRY: {re.escape(rows[culprit][1])} (started it|went first)", printed)
 
 
 for seed in range(1, 9):
