@@ -1,7 +1,7 @@
 // What the pundits say. Peg calls the action, and Les has opinions.
 import ./film { Film, Span }
 import ./play { Match, Outing }
-import ./season { Report }
+import ./season { Report, Season }
 import ./washing
 
 // These are in milliseconds of film.
@@ -181,4 +181,13 @@ pub fn full_time(game: Match) -> Text {
   } else {
     "Full time, and it's a dead heat!"
   }
+}
+
+pub fn sign_off(played: Season) -> Text {
+  champions = played.league.filter(row => played.position(row) == 1).map(row => row.entrant.name)
+  if champions.size > 1 {
+    return "The Cup is shared by {champions.join(" and ")}. Goodnight!"
+  }
+
+  "So {champions[0]} lifts the Cup. It all comes out in the wash, Peg. Goodnight!"
 }

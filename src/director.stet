@@ -1,4 +1,4 @@
-// The running order of the highlight: the match, and then the inquiry.
+// The running order of the highlight: the title, the match, the inquiry and the league table.
 import ./camera { Camera }
 import ./commentary { Caption, Pundit }
 import ./film { Film, Span }
@@ -6,7 +6,7 @@ import ./inquiry { Stampede }
 import ./play { Match, Outing }
 import ./results
 import ./scenery
-import ./season { Report }
+import ./season { Report, Season }
 
 // These are milliseconds of film for each moment of the match.
 const quiet_pace = 70
@@ -18,6 +18,8 @@ const most_witnesses = 4
 
 // What's laid over the picture.
 pub type Graphic =
+  | title
+  | league_table
   | badge(Text)
   | ring(Int)  // round this garden's owner
   | sight_lines(Outing)
@@ -98,9 +100,22 @@ fn Programme.hear_witness(edit self, game: Match, follower: Outing) {
   @say(@since(start), :les, "Freeze it there! {name} {commentary.motive(game, follower)}.")
 }
 
-pub fn direct(report: Report) -> Programme {
+pub fn direct(played: Season) -> Programme {
+  report = played.highlight
   var programme = Programme { reel: Film(), camera: Camera() }
+  opening = programme.reel.hold(0, 3500)
+  programme.cue(opening, :title)
+  programme.say(
+    opening,
+    :peg,
+    "Welcome to the terrace. Washing scores while it hangs, and nothing if it gets wet.",
+  )
+
   programme.show_match(report)
   if report.stampede is some(stampede) { programme.show_inquiry(report, stampede) }
+
+  closing = programme.reel.hold(report.game.whistle(), 12_000)
+  programme.cue(closing, :league_table)
+  programme.say(closing, :les, commentary.sign_off(played))
   programme
 }

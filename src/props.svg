@@ -55,3 +55,6 @@
 <path id="crown" d="M-13 0l-3-18 9 8 7-12 7 12 9-8-3 18z" fill="#ffd43b"/>
 
 <path id="ring" d="M14-82C-30-92-52-58-47-26S-10 20 18 12 52-28 44-54 4-92-22-76"/>
+
+<!-- The cup is a gold laundry basket, standing on y = 0. -->
+<g id="cup"><path d="M-30-72q-22-2-20 14t26 18M30-72q22-2 20 14t-26 18" fill="none" stroke="#e0a800" stroke-width="6"/><path d="M-34-80h68l-9 48h-50z" fill="#ffd43b"/><path d="M-30-68h60M-28-56h56M-26-44h52" stroke="#c99400" stroke-width="4" stroke-dasharray="8 4"/><path d="M-6-32h12l4 20h-20z" fill="#e0a800"/><rect x="-26" y="-13" width="52" height="13" rx="3" fill="#7d5531"/><use href="#sock" x="14" y="-82" fill="#ff5d5d"/></g>

@@ -1,6 +1,7 @@
 // The highlight, as one SVG file that plays by itself and needs no script.
 import markup
 import ./camera { stage_height }
+import ./cards
 import ./commentary { Caption }
 import ./director { Programme }
 import ./figures
@@ -53,6 +54,8 @@ fn overlays(played: Season, programme: Programme) -> Overlays {
       :sight_lines(follower) => {
         all.on_ground.push(reel.during(cue.span, telestrator.sight_lines(game, follower)))
       }
+      :title => all.on_screen.push(reel.during(cue.span, cards.title(played)))
+      :league_table => all.on_screen.push(reel.during(cue.span, cards.league_table(played)))
       :badge(words) => all.on_screen.push(reel.during(cue.span, badge(words)))
       :stamp(words) => {
         stamp: Html = "<g transform='translate({middle} 130)'>{telestrator.stamp(words)}</g>"
@@ -87,7 +90,7 @@ fn stage(game: Match, programme: Programme, markings: [Html]) -> Html {
 
 pub fn svg(played: Season) -> Text {
   game = played.highlight.game
-  programme = director.direct(played.highlight)
+  programme = director.direct(played)
   reel = programme.reel
   (width, height) = (scenery.width(game), caption_top + caption_height)
   graphics = overlays(played, programme)

@@ -1,18 +1,22 @@
 // The results, as the command prints them.
 import unicode
-import ./season { Report, Season }
+import ./season { Report, Season, Standing }
 import ./washing { Item }
 
-pub fn league_rows(played: Season) -> List<List<Text>> {
-  var rows: List<List<Text>> = [
-    ["#", "Neighbour", "Points", "Played", "Won", "Soaked", "Splashes", "Stampedes", "Habit"],
-  ]
+pub const league_headings: List<Text> = [
+  "Points", "Played", "Won", "Soaked", "Splashes", "Stampedes",
+]
 
+pub fn league_counts(row: Standing) -> List<Text> {
+  counts = [row.points, row.played, row.won, row.soaked, row.splashes, row.stampedes]
+  counts.map(count => count.with_commas())
+}
+
+fn league_rows(played: Season) -> List<List<Text>> {
+  var rows: List<List<Text>> = [["#", "Neighbour"] + league_headings + ["Habit"]]
   for row in played.league {
-    position = 1 + played.league.count(other => (other.points, other.won) > (row.points, row.won))
-    counts = [row.points, row.played, row.won, row.soaked, row.splashes, row.stampedes]
-    rows.push(["{position}", row.entrant.name] + counts.map(count => count.with_commas()))
-    rows[rows.size - 1].push(row.entrant.habit.text())
+    who: List<Text> = ["{played.position(row)}", row.entrant.name]
+    rows.push(who + league_counts(row) + [row.entrant.habit.text()])
   }
 
   rows

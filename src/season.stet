@@ -108,6 +108,11 @@ pub data Season {
   highlight: Report,
 }
 
+// Those who are level on points and wins share a position.
+pub fn Season.position(self, row: Standing) -> Int {
+  1 + @league.count(other => (other.points, other.won) > (row.points, row.won))
+}
+
 pub fn play_season(entrants: [Entrant], seed: Int, storms: Int) -> Season {
   require entrants.size >= 1 and storms >= 1
 

@@ -80,10 +80,15 @@ class Screen:
         return next(self.marked[f"g{garden}-{peg}-line"][0].iter(SVG + "use")).get("href")[1:]
 
 
+def table(text):
+    return [re.split(r"  +", line.strip()) for line in text.splitlines()[1:]]
+
+
 def check(*arguments):
     command = [os.environ["PROGRAM"], "-o", "cup.svg", *arguments]
     printed = subprocess.run(command, check=True, capture_output=True, encoding="utf-8").stdout
-    rows = [re.split(r"  +", line.strip()) for line in printed.split("\n\n")[3].splitlines()[1:]]
+    sections = printed.split("\n\n")
+    league, rows = table(sections[1]), table(sections[3])
     screen = Screen("cup.svg")
     gardens, pegs = range(len(rows)), range(6)
 
@@ -126,6 +131,9 @@ def check(*arguments):
     assert f"with {len(leaders) - 1} lead change" in printed
     (culprit,) = circled
     assert re.search(f"INQUIRY: {re.escape(rows[culprit][1])} (started it|went first)", printed)
+
+    standings = [[text.text for text in row.iter(SVG + "text")] for row in screen.visible("standing", 0.999)]
+    assert [row[:2] + row[3:] + row[2:3] for row in standings] == league
 
 
 for seed in range(1, 9):
