@@ -13,7 +13,7 @@ pub type Pundit = peg | les
 pub data Caption { span: Span, pundit: Pundit, words: Text }
 
 // When remarks clash, the news that's earlier in this list wins.
-type News = start | splash | lead | panic | outing | colour
+type News = start | decider | splash | lead | panic | outing | colour
 
 data Remark { moment: Int, news: News, pundit: Pundit, words: Text }
 
@@ -124,10 +124,11 @@ fn remarks(report: Report) -> List<Remark> {
     words = one_of(index, [
       "{to} takes the lead from {from}!",
       "And now {to} is in front! {from} has been hung out to dry.",
-      "The lead changes hands again! {to} goes past {from}.",
+      "The lead changes hands! {to} goes past {from}.",
     ])
 
-    all.push(Remark { moment: change.moment, news: :lead, pundit: :peg, words })
+    news: News = if index == report.lead_changes.size - 1 { :decider } else { :lead }
+    all.push(Remark { moment: change.moment, news, pundit: :peg, words })
   }
 
   for now in 1..=game.whistle() {

@@ -1,6 +1,6 @@
 import ./helpers
 
-test "captions come one at a time, with long enough to read, and the start is always called" {
+test "captions come one at a time, with long enough to read, and the start and the last lead change are called" {
   report = Report(1, helpers.mixed_match(each(0..20)))
   var reel = Film()
   span = reel.roll(0, report.game.whistle(), 140)
@@ -12,6 +12,9 @@ test "captions come one at a time, with long enough to read, and the start is al
 
   start = report.stampede?.start else panic("the cloud watcher always goes")
   expect captions.any(caption => caption.words == outing_remark(report, start).words)
+  if remarks(report).last_where(remark => remark.news == :decider) is some(decider) {
+    expect captions.any(caption => caption.words == decider.words)
+  }
 }
 
 test "the pundits give the real reason for an outing" {

@@ -3,14 +3,16 @@ import ./camera { Camera }
 import ./commentary { Caption, Pundit }
 import ./film { Film, Span }
 import ./inquiry { Stampede }
+import ./neighbour { Neighbour }
 import ./play { Match, Outing }
 import ./results
 import ./scenery
 import ./season { Report, Season }
 
 // These are milliseconds of film for each moment of the match.
-const quiet_pace = 70
+const quiet_pace = 55
 const action_pace = 140
+const aftermath_pace = 30
 const slow_pace = 380
 
 // The inquiry hears from this many followers, and takes the rest as read.
@@ -48,15 +50,22 @@ fn Programme.close_in(edit self, game: Match, gardens: [Int], from: Int, to: Int
   @camera.move(@reel.length, camera.framing(spots, scenery.width(game)))
 }
 
+fn is_in_play(player: Neighbour) -> Bool {
+  player.items.any(item => item.place != :indoors and not item.is_wet)
+}
+
 fn Programme.show_match(edit self, report: Report) {
   game = report.game
   start = @reel.length
 
-  // Hurry through the part where everyone is just sitting there.
+  // Hurry through the parts before anyone has moved, and after everything is settled.
   first_move = game.outings.first()?.moment else game.conditions.storm.downpour
   action = max(first_move - 10, 0)
+  moments_in_play = game.frames.count(frame => frame.any(player => is_in_play(player)))
+  settled = (moments_in_play + 20).clamp(action, game.whistle())
   _ = @reel.roll(0, action, quiet_pace)
-  _ = @reel.roll(action, game.whistle(), action_pace)
+  _ = @reel.roll(action, settled, action_pace)
+  _ = @reel.roll(settled, game.whistle(), aftermath_pace)
   @captions.append(commentary.live(report, @reel, @since(start)))
   @cue(@since(start), :badge("MATCH {report.number}"))
 
