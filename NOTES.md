@@ -17,3 +17,25 @@
 6. The inquiry circles someone who set off unprompted, and only blames them for neighbours who
    really followed.
 7. The neighbour I enter follows the rule that I wrote, or I'm told what's wrong with it.
+
+## Other rules
+- The seven regulars always play. Two neighbours can't share a name, even in different case.
+- A seed's storms and gardens don't change when neighbours are entered. Who lives next to whom is
+  drawn again for each storm.
+- Everyone looks at the same instant and then moves. Once they've set off for real, they don't turn
+  back, and they fetch wet washing too.
+- Someone counts as a runner while they're fetching or carrying washing, or strolling toward the line
+  with an empty basket. They don't while they're startled, in the pool or sauntering back.
+- People can see all round them, at any distance. Only sheets and their own armful get in the way.
+- A fall in the pool costs what was piled above the eyes. The rest is held clear of the water.
+- The lead changes when someone is ahead outright who isn't the last one who was. The first lead of a
+  match isn't a change, and nor is drawing level. A match that ends level has no winner.
+- Between matches with as many lead changes, the highlight is the bigger stampede, then the earlier.
+- Someone has followed others only if their rule wouldn't have fired with nobody in sight. The culprit
+  is whoever drew out the most neighbours, directly or through others, and then the earliest. The
+  film shows the first four followers.
+- In the league, wins separate those who are level on points, and after that they share a position.
+  "Soaked" counts the items that the rain got, and "Stampedes" the matches in which they were the
+  culprit and were followed.
+- The SVG replaces any file of the same name. A wrong option or entry exits with 2, and output that
+  can't be written with 1.

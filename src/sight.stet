@@ -5,6 +5,18 @@ import ./weather { Storm }
 
 // A sheet is in the way for as long as it's on the line, wet or dry. Nothing else is big enough.
 pub fn hanging_sheets(gardens: [Garden], neighbours: [Neighbour]) -> List<Segment> {
+  require neighbours.size == gardens.size
+  require every index in 0..gardens.size {
+    neighbours[index].items.size == gardens[index].pegs.size
+  }
+
+  // No hanging sheet is overlooked.
+  claim every index in 0..gardens.size {
+    every at, item in neighbours[index].items {
+      if item.kind == :sheet and item.place == :line { result.has(gardens[index].pegs[at].span) }
+    }
+  }
+
   var sheets = List<Segment>()
   for index, garden in gardens {
     for at, item in neighbours[index].items {

@@ -49,9 +49,10 @@ test "a wet sheet is as hard to see through as a dry one" {
 test "a tall armful hides the pool, but the drops can still be felt" {
   var terrace = row(:sock)
   expect terrace.first_view(400).pool == terrace.gardens[0].pool
-  var armful = washing.wash.map(kind => washing.Item(kind))
-  for edit item in armful { item.snatch() }
-  terrace.neighbours[0].items = armful
+  span = terrace.gardens[0].pegs[0].span
+  terrace.gardens[0].pegs = washing.wash.map(kind => Peg { kind, span })
+  terrace.neighbours[0] = Neighbour(terrace.gardens[0])
+  for edit item in terrace.neighbours[0].items { item.snatch() }
   view = terrace.first_view(400)
   expect view == View { drops: view.drops, seconds: 40 } and view.drops > 0
 }

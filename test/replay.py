@@ -139,4 +139,4 @@ def check(*arguments):
 for seed in range(1, 9):
     check("--seed", str(seed))
 check("--storms", "1", "-e", "<Zoë> & 'Co': run carefully when drops 3", "-e", "Rip: run when seconds 999")
-check("--storms", "2", *(f"--enter=Twin {n}: run when runners {1 + n % 3}" for n in range(13)))
+check("--storms", "1", *(f"--enter=Twin {n}: run when runners {1 + n % 3}" for n in range(33)))
