@@ -35,7 +35,7 @@
   is whoever drew out the most neighbours, directly or through others, and then the earliest. The
   film shows the first four followers.
 - In the league, wins separate those who are level on points, and after that they share a position.
-  "Soaked" counts the items that the rain got, and "Stampedes" the matches in which they were the
-  culprit and were followed.
+  "Soaked" counts the items that the rain got, unless they ended up in the pool, and "Stampedes" the
+  matches in which they were the culprit and were followed.
 - The SVG replaces any file of the same name. A wrong option or entry exits with 2, and output that
   can't be written with 1.
