@@ -28,9 +28,22 @@ fn Segment.side(self, spot: Spot) -> Int {
   ((@to.x - @from.x) * (spot.y - @from.y) - (@to.y - @from.y) * (spot.x - @from.x)).sign()
 }
 
+// Solves path.from + (path.to - path.from) * t = wall.from + (wall.to - wall.from) * u, and asks
+// whether 0 < t < 1 and 0 <= u <= 1. To stay exact, t and u are kept as multiples of 1 / whole.
+spec fn meets(path: Segment, wall: Segment) -> Bool {
+  (dx, dy) = (path.to.x - path.from.x, path.to.y - path.from.y)
+  (wx, wy) = (wall.to.x - wall.from.x, wall.to.y - wall.from.y)
+  (ox, oy) = (wall.from.x - path.from.x, wall.from.y - path.from.y)
+  (t, u, whole) = (ox * wy - oy * wx, ox * dy - oy * dx, dx * wy - dy * wx)
+  (0 < t < whole and 0 <= u <= whole) or (whole < t < 0 and whole <= u <= 0)
+}
+
 // Whether this passes from one side of `wall` to the other. Clipping the wall's end counts, or
 // people could see between two sheets that hang edge to edge.
 pub fn Segment.crosses(self, wall: Segment) -> Bool {
+  // Where the two lines meet is strictly between this one's ends, and somewhere on the wall.
+  claim result == meets(self, wall)
+
   wall.side(@from) * wall.side(@to) < 0 and @side(wall.from) * @side(wall.to) <= 0
 }
 

@@ -17,6 +17,15 @@ pub fn hanging_sheets(gardens: [Garden], neighbours: [Neighbour]) -> List<Segmen
     }
   }
 
+  // Nothing else is in the way, so a sheet that's been snatched down hides nobody.
+  claim every sheet in result {
+    any index in 0..gardens.size {
+      any at, item in neighbours[index].items {
+        item.kind == :sheet and item.place == :line and gardens[index].pegs[at].span == sheet
+      }
+    }
+  }
+
   var sheets = List<Segment>()
   for index, garden in gardens {
     for at, item in neighbours[index].items {
@@ -42,6 +51,9 @@ fn runners_seen(me: Size, neighbours: [Neighbour], sheets: [Segment]) -> List<In
         and neighbours[other].activity.is_alarming
         and can_see(neighbours[me].spot, neighbours[other].spot, sheets))
   }
+
+  // Nobody is counted twice.
+  claim every at in 1..result.size { result[at - 1] < result[at] }
 
   var seen = List<Int>()
   for other, them in neighbours {
@@ -76,6 +88,26 @@ pub fn look(
   } else {
     result.pool == garden.pool
   }
+
+  // They see the cloud over their own head, and feel the drops that land on it.
+  claim if not neighbours[me].is_blind() {
+    result.clouds == storm.darkness(neighbours[me].spot.x, now)
+  }
+
+  claim result.drops == storm.exposures[me].drops_felt(now)
+  claim result.seconds == now / 10
+
+  // Someone who's still making up their mind misses no runner who's in sight, and counts each once.
+  claim if neighbours[me].activity.is_watching and not neighbours[me].is_blind() {
+    every other, them in neighbours {
+      result.runners.has(other)
+        == (other != me
+          and them.activity.is_alarming
+          and can_see(neighbours[me].spot, them.spot, sheets))
+    }
+  }
+
+  claim every at in 1..result.runners.size { result.runners[at - 1] < result.runners[at] }
 
   looker = neighbours[me]
   felt = View {

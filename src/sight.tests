@@ -27,6 +27,33 @@ fn Row.first_view(self, now: Int) -> View {
   look(0, @neighbours, sheets, @gardens[0], weather.brew(edit rng, @gardens), now)
 }
 
+test "each has the cloud over their own head, and the drops that land on it" {
+  terrace = row(:sock)
+  storm = Storm {
+    wind: 20,
+    clouds: [weather.Cloud { arrives: 10, leaves: 15, darkness: 6 }],
+    downpour: 90,
+    exposures: [
+      weather.Exposure { drops: [5, 12], pigeon: none, soakings: [] },
+      weather.Exposure { drops: [], pigeon: none, soakings: [] },
+      weather.Exposure { drops: [30], pigeon: 21, soakings: [] },
+    ],
+    whistle: 99,
+  }
+
+  (now, clouds, drops) = each(
+    (11, [0, 0, 0], [1, 0, 0]),
+    (12, [6, 0, 0], [2, 0, 0]),
+    (21, [0, 6, 0], [2, 0, 1]),
+    (30, [0, 0, 6], [2, 0, 2]),
+  )
+
+  for me, garden in terrace.gardens {
+    view = look(me, terrace.neighbours, [], garden, storm, now)
+    expect (view.clouds, view.drops) == (clouds[me], drops[me])
+  }
+}
+
 test "each sheet that comes down lets the alarm be seen from further off" {
   var terrace = row(:sheet)
   expect terrace.first_view(0).runners == []

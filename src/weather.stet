@@ -26,13 +26,33 @@ pub data Storm {
 // How long weather takes to get this far along the terrace.
 pub fn Storm.lag(self, x: Int) -> Int { x / @wind }
 
+// A cloud's edges have been blown `wind` further along the terrace in each moment since they passed
+// the upwind end, and it's over everything that its front edge has reached and its back edge
+// hasn't.
+spec fn Cloud.is_over(self, x: Int, now: Int, wind: Int) -> Bool {
+  (now - @leaves + 1) * wind <= x < (now - @arrives + 1) * wind
+}
+
 pub fn Storm.darkness(self, x: Int, now: Int) -> Int {
+  // It's a cloud that's overhead right now, or else a clear sky.
+  claim if x >= 0 and @wind > 0 {
+    if @clouds.any(cloud => cloud.is_over(x, now, @wind)) {
+      any cloud in @clouds { cloud.is_over(x, now, @wind) and result == cloud.darkness }
+    } else {
+      result == 0
+    }
+  }
+
   upwind_time = now - @lag(x)
   overhead = @clouds.first_where(cloud => cloud.arrives <= upwind_time < cloud.leaves)
   overhead?.darkness else 0
 }
 
 pub fn Exposure.drops_felt(self, now: Int) -> Int {
+  // All that has landed is felt, and nothing that's still to fall.
+  spec droppings = if @pigeon is some(lands) { [lands] } else { [] }
+  claim result == (@drops + droppings).count(lands => lands <= now)
+
   @drops.count(lands => lands <= now) + if @pigeon is some(lands) and lands <= now { 1 } else { 0 }
 }
 
