@@ -19,7 +19,15 @@ pub fn Spot.toward(self, target: Spot, stride: Int) -> Spot {
   Spot { x: @x + (target.x - @x) * stride / distance, y: @y + (target.y - @y) * stride / distance }
 }
 
-pub fn Spot.is_in(self, pool: Spot) -> Bool { @distance_squared(pool) < pool_radius * pool_radius }
+pub spec fn Spot.is_clear_of(self, pool: Spot) -> Bool {
+  (@x - pool.x) * (@x - pool.x) + (@y - pool.y) * (@y - pool.y) >= pool_radius * pool_radius
+}
+
+pub fn Spot.is_in(self, pool: Spot) -> Bool {
+  claim result == not @is_clear_of(pool)
+
+  @distance_squared(pool) < pool_radius * pool_radius
+}
 
 pub data Segment { from: Spot, to: Spot }
 

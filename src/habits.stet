@@ -16,6 +16,11 @@ pub type Sense = clouds | drops | runners | seconds
 pub data Trigger { sense: Sense, at_least: Int }
 
 pub fn Trigger.fires(self, senses: Senses) -> Bool {
+  claim if @sense == :clouds { result == (senses.clouds >= @at_least) }
+  claim if @sense == :drops { result == (senses.drops >= @at_least) }
+  claim if @sense == :runners { result == (senses.runners >= @at_least) }
+  claim if @sense == :seconds { result == (senses.seconds >= @at_least) }
+
   reading = match @sense {
     :clouds => senses.clouds
     :drops => senses.drops

@@ -46,7 +46,30 @@ pub fn routes_of(garden: Garden) -> Routes {
 // have gone without seeing anyone.
 pub data Decision { is_bluff: Bool, reason: List<Trigger>, followed: List<Int> }
 
+// Whether a rule fires for someone with this view, if they had this many runners in sight.
+spec fn fires_with(rule: Rule, view: View, runners: Int) -> Bool {
+  any group in rule.groups {
+    every trigger in group {
+      trigger.at_least <= match trigger.sense {
+        :clouds => view.clouds
+        :drops => view.drops
+        :runners => runners
+        :seconds => view.seconds
+      }
+    }
+  }
+}
+
+pub spec fn fires(rule: Rule, view: View) -> Bool { fires_with(rule, view, view.runners.size) }
+
+// The rule fires, and the runners get the blame just if it wouldn't have without them.
+pub spec fn Decision.is_due_to(self, rule: Rule, view: View) -> Bool {
+  fires(rule, view) and @followed == if fires_with(rule, view, 0) { [] } else { view.runners }
+}
+
 fn decide(rule: Rule, view: View, is_bluff: Bool) -> Decision? {
+  claim (result is not none) == fires(rule, view)
+  claim if result is some(made) { made.is_bluff == is_bluff and made.is_due_to(rule, view) }
   claim if result is some(made) { made.followed.is_empty() or made.followed == view.runners }
 
   alone = Senses { clouds: view.clouds, drops: view.drops, seconds: view.seconds }
@@ -71,6 +94,33 @@ pub fn Neighbour.is_blind(self) -> Bool { washing.armful_height(@items) > eye_le
 
 // Plays one moment, and returns the decision if it's the one in which they set off.
 pub fn Neighbour.act(edit self, habit: Habit, routes: Routes, view: View) -> Decision? {
+  spec runs = (old @activity).is_watching and fires(habit.run, view)
+  spec bluffs = old @activity == :sitting and not old @has_bluffed and fires(habit.bluff, view)
+
+  // They set off as soon as their own rule fires, and a real run comes before a bluff.
+  claim (result is not none) == (runs or bluffs)
+  claim if result is some(made) {
+    made.is_bluff == not runs and made.is_due_to(if runs { habit.run } else { habit.bluff }, view)
+  }
+
+  // Nobody leaves their deckchair otherwise, and nobody turns back from a real run.
+  claim if old @activity == :sitting and result is none {
+    @activity == :sitting and @spot == old @spot
+  }
+
+  claim @activity.is_watching == ((old @activity).is_watching and not runs)
+
+  // They bluff at most once, and touch no washing until they run for real.
+  claim @has_bluffed == (old @has_bluffed or (bluffs and not runs))
+  claim if (old @activity).is_watching { @items == old @items }
+
+  // Nobody walks into a pool that they can see.
+  claim if view.pool is some(pool) and (old @spot).is_clear_of(pool) { @spot.is_clear_of(pool) }
+
+  // Handling the washing changes nothing but where it is, and nobody hangs it out again.
+  claim @items.size == (old @items).size
+  claim every peg, item in @items { item.is_moved_from((old @items)[peg]) }
+
   if @activity.is_watching and decide(habit.run, view, false) is some(decision) {
     @activity = :startled
     @pause = reaction_time
@@ -145,6 +195,18 @@ fn step(from: Spot, target: Spot, stride: Int, seen_pool: Spot?) -> Spot {
 
 // Whatever was piled over their eyes ends up in the water.
 pub fn Neighbour.fall_in(edit self, pool: Spot) {
+  claim @items.size == (old @items).size
+  claim every peg, item in @items {
+    item == (old @items)[peg]
+      or ((old @items)[peg].place == :arms
+        and item.place == :pool
+        and item.kind == (old @items)[peg].kind)
+  }
+
+  // They come up able to see, and nothing is lost by someone who could see already.
+  claim not @is_blind()
+  claim if not (old self).is_blind() { @items == old @items }
+
   @spot = pool
   @activity = :floundering
   @pause = floundering_time

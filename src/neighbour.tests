@@ -46,6 +46,31 @@ test "a careful neighbour makes two trips, and can always see" (seed: Int) {
   expect states.all(state => 0 <= state.spot.x < ground.garden_width)
 }
 
+test "wherever the pool is left, someone who can see it gets round it and home" {
+  var garden = garden_for(each(0..6))
+  entry = habit(each("run when drops 1", "run carefully when drops 1"))
+  for x in 84..=150 {
+    for y in 42..=58 {
+      garden.pool = Spot { x, y }
+      var gran = Neighbour(garden), moments = 0
+      while gran.activity != :indoors {
+        _ = gran.act(entry, routes_of(garden), View { drops: 1, pool: garden.pool })
+        moments += 1
+        expect moments < 150 and not gran.spot.is_in(garden.pool)
+      }
+    }
+  }
+}
+
+test "being careful is slower" (seed: Int) {
+  garden = garden_for(seed)
+  view = View { drops: 1, pool: garden.pool }
+  hasty = lived(garden, "run when drops 1", view)
+  careful = lived(garden, "run carefully when drops 1", view)
+  expect hasty.count(state => state.items[0].place == :line)
+    < careful.count(state => state.items[0].place == :line)
+}
+
 test "a bluffer strolls out once, and touches nothing" {
   states = lived(garden_for(1), "bluff when clouds 3, run when drops 1", View { clouds: 3 })
   expect activities(states) == [:bluffing, :sauntering_back, :sitting]

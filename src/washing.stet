@@ -49,6 +49,14 @@ pub fn Item.pass_moment(edit self, is_raining: Bool) {
   }
 }
 
+// It's the same item, where it was or one step nearer home.
+pub spec fn Item.is_moved_from(self, before: Item) -> Bool {
+  (@kind, @is_wet, @points) == (before.kind, before.is_wet, before.points)
+    and (@place == before.place
+      or (before.place == :line and @place == :arms)
+      or (before.place == :arms and @place == :indoors))
+}
+
 pub fn Item.snatch(edit self) {
   require @place == :line
   claim self == Item { ..old self, place: :arms }
