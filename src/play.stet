@@ -1,8 +1,9 @@
 // One match, played out and recorded. The scores and the replay both come from this one record.
 import random
 import ./ground { Garden }
-import ./habits { Entrant }
-import ./neighbour { Decision, Neighbour }
+import ./habits { Entrant, Habit }
+import ./laws
+import ./neighbour { Decision, Neighbour, View }
 import ./sight
 import ./washing
 import ./weather { Storm }
@@ -26,32 +27,81 @@ pub data Match {
   outings: List<Outing>,          // in order of time
 }
 
-pub fn play(conditions: Conditions, take players: List<Entrant>) -> Match {
-  require players.size == conditions.gardens.size
+// Plays one moment in one garden, and returns the decision if its owner set off.
+fn play_garden(
+  edit player: Neighbour,
+  habit: Habit,
+  garden: Garden,
+  soakings: [Int],
+  view: View,
+  now: Int,
+) -> Decision? {
+  require player.items.size == soakings.size
+  claim laws.is_wash_scored(old player.items, player.items, soakings, now)
 
-  var neighbours = conditions.gardens.map(garden => Neighbour(garden))
-  var frames: List<List<Neighbour>> = [neighbours], outings = List<Outing>()
-  for now in 1..=conditions.storm.whistle {
-    // Everyone looks at the last frame, so nobody gains by the order in which they move.
-    before = frames[now - 1]
-    sheets = sight.hanging_sheets(conditions.gardens, before)
-    for index, garden in conditions.gardens {
-      view = sight.look(index, before, sheets, garden, conditions.storm, now)
-      edit player = neighbours[index]
-      if player.act(players[index].habit, neighbour.routes_of(garden), view) is some(decision) {
-        outings.push(Outing { garden: index, moment: now, decision })
-      }
+  was_in_pool = player.spot.is_in(garden.pool)
+  decision = player.act(habit, neighbour.routes_of(garden), view)
+  if player.spot.is_in(garden.pool) and not was_in_pool { player.fall_in(garden.pool) }
+  for peg, soaking in soakings { player.items[peg].pass_moment(now >= soaking) }
+  decision
+}
 
-      if player.spot.is_in(garden.pool) and not before[index].spot.is_in(garden.pool) {
-        player.fall_in(garden.pool)
-      }
+// Returns the next frame. Everyone looks at the last one, so nobody gains by the order in which
+// they move.
+fn play_moment(
+  conditions: Conditions,
+  players: [Entrant],
+  before: [Neighbour],
+  now: Int,
+  edit outings: List<Outing>,
+) -> List<Neighbour> {
+  require conditions.storm.exposures.size == conditions.gardens.size
+  claim laws.is_moment_scored(conditions.storm, before, result, now)
 
-      for peg, soaking in conditions.storm.exposures[index].soakings {
-        player.items[peg].pass_moment(now >= soaking)
-      }
+  var after = copy before
+  sheets = sight.hanging_sheets(conditions.gardens, before)
+  for index, garden in conditions.gardens {
+    invariant after.size == before.size
+      and every later in index..after.size { after[later] == before[later] }
+    invariant every done in 0..index {
+      laws.is_wash_scored(
+        before[done].items,
+        after[done].items,
+        conditions.storm.exposures[done].soakings,
+        now,
+      )
     }
 
-    frames.push(neighbours)
+    view = sight.look(index, before, sheets, garden, conditions.storm, now)
+    soakings = conditions.storm.exposures[index].soakings
+    decision = play_garden(edit after[index], players[index].habit, garden, soakings, view, now)
+      else continue
+    outings.push(Outing { garden: index, moment: now, decision })
+  }
+
+  after
+}
+
+pub fn play(conditions: Conditions, take players: List<Entrant>) -> Match {
+  require players.size == conditions.gardens.size and conditions.storm.whistle >= 0
+  claim result.conditions == conditions and result.players == old players
+
+  // Every item is scored for every moment from the start to the whistle.
+  claim result.frames.size == conditions.storm.whistle + 1
+  claim laws.is_fair_start(conditions.gardens, result.frames[0])
+  claim every now in 1..result.frames.size {
+    laws.is_moment_scored(conditions.storm, result.frames[now - 1], result.frames[now], now)
+  }
+
+  var frames: List<List<Neighbour>> = [conditions.gardens.map(garden => Neighbour(garden))]
+  var outings = List<Outing>()
+  for now in 1..conditions.storm.whistle + 1 {
+    invariant frames.size == now and laws.is_fair_start(conditions.gardens, frames[0])
+    invariant every done in 1..now {
+      laws.is_moment_scored(conditions.storm, frames[done - 1], frames[done], done)
+    }
+
+    frames.push(play_moment(conditions, players, frames[now - 1], now, edit outings))
   }
 
   Match { conditions, players, frames, outings }

@@ -59,6 +59,13 @@ pub fn Exposure.drops_felt(self, now: Int) -> Int {
 // A few clouds pass harmlessly, and then a dark one leads in the black one that brings the rain.
 // The gaps vary enough that every warning is sometimes too early and sometimes too late.
 pub fn brew(edit rng: random.Rng, gardens: [Garden]) -> Storm {
+  // The rain reaches every peg before the whistle, so no washing is left to play for.
+  claim result.exposures.size == gardens.size
+  claim every index, exposure in result.exposures {
+    exposure.soakings.size == gardens[index].pegs.size
+      and exposure.soakings.all(soaking => soaking < result.whistle)
+  }
+
   wind = rng.between(18, 30)
   var clouds = List<Cloud>(), arrives = rng.between(5, 20)
   for _ in 0..rng.between(2, 3) {
