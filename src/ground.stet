@@ -38,7 +38,7 @@ fn Segment.side(self, spot: Spot) -> Int {
 
 // Solves path.from + (path.to - path.from) * t = wall.from + (wall.to - wall.from) * u, and asks
 // whether 0 < t < 1 and 0 <= u <= 1. To stay exact, t and u are kept as multiples of 1 / whole.
-spec fn meets(path: Segment, wall: Segment) -> Bool {
+pub spec fn meets(path: Segment, wall: Segment) -> Bool {
   (dx, dy) = (path.to.x - path.from.x, path.to.y - path.from.y)
   (wx, wy) = (wall.to.x - wall.from.x, wall.to.y - wall.from.y)
   (ox, oy) = (wall.from.x - path.from.x, wall.from.y - path.from.y)

@@ -1,7 +1,9 @@
 // The laws of the game, as a referee would apply them to the record of a match. None of this runs:
 // `play` is proved to keep them.
-import ./ground { Garden }
-import ./neighbour { Neighbour }
+import ./ground { Garden, Segment }
+import ./habits { Entrant }
+import ./neighbour { Decision, Neighbour, View }
+import ./play { Conditions, Outing }
 import ./washing { Item }
 import ./weather { Storm }
 
@@ -49,5 +51,82 @@ pub spec fn is_moment_scored(
     and after.size == storm.exposures.size
     and every index, exposure in storm.exposures {
       is_wash_scored(before[index].items, after[index].items, exposure.soakings, now)
+    }
+}
+
+// Whether a sheet is on a line somewhere between these two spots.
+pub spec fn is_hidden(gardens: [Garden], frame: [Neighbour], gaze: Segment) -> Bool {
+  opaque
+  any index, garden in gardens {
+    index < frame.size and any peg, item in frame[index].items {
+      item.kind == :sheet
+        and item.place == :line
+        and peg < garden.pegs.size
+        and ground.meets(gaze, garden.pegs[peg].span)
+    }
+  }
+}
+
+// The view has all that can be seen and felt from where this neighbour stands, and nothing else.
+pub spec fn is_true_view(
+  view: View,
+  me: Int,
+  conditions: Conditions,
+  frame: [Neighbour],
+  now: Int,
+) -> Bool {
+  if not (0 <= me < frame.size and me < conditions.storm.exposures.size) { return false }
+  looker = frame[me]
+  armful = looker.items.filter(item => item.place == :arms).sum(item => item.kind.bulk)
+  if view.seconds != now / 10 or view.drops != conditions.storm.exposures[me].landed_by(now) {
+    return false
+  }
+
+  if armful > neighbour.eye_level { return view.clouds == 0 and view.runners.is_empty() }
+  conditions.storm.is_sky(view.clouds, looker.spot.x, now)
+    and (every at in 1..view.runners.size { view.runners[at - 1] < view.runners[at] })
+    and (every seen in view.runners { 0 <= seen < frame.size })
+    and every other, them in frame {
+      gaze = Segment { from: looker.spot, to: them.spot }
+      is_runner = other != me and them.activity is :bluffing | :fetching | :carrying
+      view.runners.has(other) == (is_runner and not is_hidden(conditions.gardens, frame, gaze))
+    }
+}
+
+// This is what a neighbour decides in a moment, by their own habit and their own view of the frame
+// before it.
+pub spec fn is_own_decision(
+  decision: Decision?,
+  me: Int,
+  conditions: Conditions,
+  players: [Entrant],
+  before: [Neighbour],
+  now: Int,
+) -> Bool {
+  opaque
+  if not (0 <= me < before.size and me < players.size) { return false }
+  if not before[me].activity.is_watching { return decision is none }
+  any view: View {
+    is_true_view(view, me, conditions, before, now)
+      and before[me].would_decide(decision, players[me].habit, view)
+  }
+}
+
+// The outings that are recorded for this moment are everyone's own decisions, and none is left out.
+pub spec fn is_moment_decided(
+  conditions: Conditions,
+  players: [Entrant],
+  before: [Neighbour],
+  outings: [Outing],
+  now: Int,
+) -> Bool {
+  (every outing in outings {
+    if outing.moment == now {
+      is_own_decision(outing.decision, outing.garden, conditions, players, before, now)
+    }
+  })
+    and every garden in 0..before.size {
+      is_own_decision(none, garden, conditions, players, before, now)
+        or outings.any(outing => outing.garden == garden and outing.moment == now)
     }
 }

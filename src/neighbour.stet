@@ -60,10 +60,10 @@ spec fn fires_with(rule: Rule, view: View, runners: Int) -> Bool {
   }
 }
 
-pub spec fn fires(rule: Rule, view: View) -> Bool { fires_with(rule, view, view.runners.size) }
+spec fn fires(rule: Rule, view: View) -> Bool { fires_with(rule, view, view.runners.size) }
 
 // The rule fires, and the runners get the blame just if it wouldn't have without them.
-pub spec fn Decision.is_due_to(self, rule: Rule, view: View) -> Bool {
+spec fn Decision.is_due_to(self, rule: Rule, view: View) -> Bool {
   fires(rule, view) and @followed == if fires_with(rule, view, 0) { [] } else { view.runners }
 }
 
@@ -92,26 +92,30 @@ pub fn Neighbour.new(garden: Garden) -> Neighbour {
 
 pub fn Neighbour.is_blind(self) -> Bool { washing.armful_height(@items) > eye_level }
 
+// They set off as soon as their own rule fires, and a real run comes before a bluff.
+pub spec fn Neighbour.would_decide(self, decision: Decision?, habit: Habit, view: View) -> Bool {
+  if @activity.is_watching and fires(habit.run, view) {
+    decision is some(made) and not made.is_bluff and made.is_due_to(habit.run, view)
+  } else if @activity == :sitting and not @has_bluffed and fires(habit.bluff, view) {
+    decision is some(made) and made.is_bluff and made.is_due_to(habit.bluff, view)
+  } else {
+    decision is none
+  }
+}
+
 // Plays one moment, and returns the decision if it's the one in which they set off.
 pub fn Neighbour.act(edit self, habit: Habit, routes: Routes, view: View) -> Decision? {
-  spec runs = (old @activity).is_watching and fires(habit.run, view)
-  spec bluffs = old @activity == :sitting and not old @has_bluffed and fires(habit.bluff, view)
-
-  // They set off as soon as their own rule fires, and a real run comes before a bluff.
-  claim (result is not none) == (runs or bluffs)
-  claim if result is some(made) {
-    made.is_bluff == not runs and made.is_due_to(if runs { habit.run } else { habit.bluff }, view)
-  }
+  claim (old self).would_decide(result, habit, view)
 
   // Nobody leaves their deckchair otherwise, and nobody turns back from a real run.
   claim if old @activity == :sitting and result is none {
     @activity == :sitting and @spot == old @spot
   }
 
-  claim @activity.is_watching == ((old @activity).is_watching and not runs)
+  claim @activity.is_watching == ((old @activity).is_watching and result?.is_bluff != false)
 
   // They bluff at most once, and touch no washing until they run for real.
-  claim @has_bluffed == (old @has_bluffed or (bluffs and not runs))
+  claim @has_bluffed == (old @has_bluffed or result?.is_bluff == true)
   claim if (old @activity).is_watching { @items == old @items }
 
   // Nobody walks into a pool that they can see.

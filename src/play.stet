@@ -38,6 +38,7 @@ fn play_garden(
 ) -> Decision? {
   require player.items.size == soakings.size
   claim laws.is_wash_scored(old player.items, player.items, soakings, now)
+  claim (old player).would_decide(result, habit, view)
 
   was_in_pool = player.spot.is_in(garden.pool)
   decision = player.act(habit, neighbour.routes_of(garden), view)
@@ -56,7 +57,11 @@ fn play_moment(
   edit outings: List<Outing>,
 ) -> List<Neighbour> {
   require conditions.storm.exposures.size == conditions.gardens.size
+  proved require outings.all(outing => outing.moment < now)
   claim laws.is_moment_scored(conditions.storm, before, result, now)
+  claim laws.is_moment_decided(conditions, players, before, outings, now)
+  claim (old outings).is_prefix_of(outings)
+  claim every at in (old outings).size..outings.size { outings[at].moment == now }
 
   var after = copy before
   sheets = sight.hanging_sheets(conditions.gardens, before)
@@ -72,11 +77,35 @@ fn play_moment(
       )
     }
 
+    invariant (old outings).is_prefix_of(outings)
+    invariant every at in (old outings).size..outings.size {
+      outings[at].moment == now
+        and laws.is_own_decision(
+          outings[at].decision,
+          outings[at].garden,
+          conditions,
+          players,
+          before,
+          now,
+        )
+    }
+
+    invariant every done in 0..index {
+      laws.is_own_decision(none, done, conditions, players, before, now)
+        or outings.any(outing => outing.garden == done and outing.moment == now)
+    }
+
     view = sight.look(index, before, sheets, garden, conditions.storm, now)
+    prove if before[index].activity.is_watching {
+      laws.is_true_view(view, index, conditions, before, now)
+    }
+
     soakings = conditions.storm.exposures[index].soakings
     decision = play_garden(edit after[index], players[index].habit, garden, soakings, view, now)
-      else continue
-    outings.push(Outing { garden: index, moment: now, decision })
+    prove laws.is_own_decision(decision, index, conditions, players, before, now)
+    if decision is some(made) {
+      outings.push(Outing { garden: index, moment: now, decision: made })
+    }
   }
 
   after
@@ -93,12 +122,23 @@ pub fn play(conditions: Conditions, take players: List<Entrant>) -> Match {
     laws.is_moment_scored(conditions.storm, result.frames[now - 1], result.frames[now], now)
   }
 
+  // Everyone sets off just when their own rule fires on what they can see from where they stand.
+  claim result.outings.all(outing => 1 <= outing.moment < result.frames.size)
+  claim every now in 1..result.frames.size {
+    laws.is_moment_decided(conditions, result.players, result.frames[now - 1], result.outings, now)
+  }
+
   var frames: List<List<Neighbour>> = [conditions.gardens.map(garden => Neighbour(garden))]
   var outings = List<Outing>()
   for now in 1..conditions.storm.whistle + 1 {
     invariant frames.size == now and laws.is_fair_start(conditions.gardens, frames[0])
+    invariant outings.all(outing => 1 <= outing.moment < now)
     invariant every done in 1..now {
       laws.is_moment_scored(conditions.storm, frames[done - 1], frames[done], done)
+    }
+
+    invariant every done in 1..now {
+      laws.is_moment_decided(conditions, players, frames[done - 1], outings, done)
     }
 
     frames.push(play_moment(conditions, players, frames[now - 1], now, edit outings))

@@ -69,6 +69,26 @@ test "nobody follows a runner through a hanging sheet" (seed: Int) {
   }
 }
 
+test "weather watchers go one after another, as the cloud comes down the terrace" (seed: Int) {
+  game = play(conditions_for(seed, 4), players_with(["run when clouds 9"; 4]))
+  expect game.outings.map(outing => outing.garden) == [0, 1, 2, 3]
+  for at in 1..4 {
+    expect game.outings[at].moment - game.outings[at - 1].moment >= 5
+  }
+}
+
+test "a pigeon only fools the head that it hits" {
+  var conditions = conditions_for(1, 3)
+  unlucky = each(0..3)
+  for garden, edit exposure in conditions.storm.exposures {
+    exposure.drops = []
+    exposure.pigeon = if garden == unlucky { 35 } else { none }
+  }
+
+  game = play(conditions, players_with(["run when drops 1"; 3]))
+  expect game.outings.map(outing => (outing.garden, outing.moment)) == [(unlucky, 35)]
+}
+
 test "a terrace of followers sits out the storm" {
   game = play(conditions_for(1, 3), players_with(["run when runners 1"; 3]))
   expect game.outings == [] and game.scores(game.whistle()) == [0, 0, 0]

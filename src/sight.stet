@@ -1,5 +1,6 @@
 // What can be seen from where someone stands.
 import ./ground { Garden, Segment, Spot }
+import ./laws
 import ./neighbour { Neighbour, View }
 import ./weather { Storm }
 
@@ -26,6 +27,10 @@ pub fn hanging_sheets(gardens: [Garden], neighbours: [Neighbour]) -> List<Segmen
     }
   }
 
+  claim every gaze: Segment {
+    laws.is_hidden(gardens, neighbours, gaze) == result.any(sheet => ground.meets(gaze, sheet))
+  }
+
   var sheets = List<Segment>()
   for index, garden in gardens {
     for at, item in neighbours[index].items {
@@ -36,8 +41,12 @@ pub fn hanging_sheets(gardens: [Garden], neighbours: [Neighbour]) -> List<Segmen
   sheets
 }
 
+spec fn is_in_sight(eye: Spot, other: Spot, sheets: [Segment]) -> Bool {
+  not sheets.any(sheet => ground.meets(Segment { from: eye, to: other }, sheet))
+}
+
 fn can_see(eye: Spot, other: Spot, sheets: [Segment]) -> Bool {
-  claim result == every sheet in sheets { not Segment { from: eye, to: other }.crosses(sheet) }
+  claim result == is_in_sight(eye, other, sheets)
 
   not sheets.any(sheet => Segment { from: eye, to: other }.crosses(sheet))
 }
@@ -49,7 +58,7 @@ fn runners_seen(me: Size, neighbours: [Neighbour], sheets: [Segment]) -> List<In
     result.has(other)
       == (other != me
         and neighbours[other].activity.is_alarming
-        and can_see(neighbours[me].spot, neighbours[other].spot, sheets))
+        and is_in_sight(neighbours[me].spot, neighbours[other].spot, sheets))
   }
 
   // Nobody is counted twice.
@@ -79,7 +88,7 @@ pub fn look(
 
   // Nobody is alarmed by someone who's behind a sheet.
   claim every seen in result.runners {
-    0 <= seen < neighbours.size and can_see(neighbours[me].spot, neighbours[seen].spot, sheets)
+    0 <= seen < neighbours.size and is_in_sight(neighbours[me].spot, neighbours[seen].spot, sheets)
   }
 
   // A tall armful hides the sky, the neighbours and the pool.
@@ -90,11 +99,9 @@ pub fn look(
   }
 
   // They see the cloud over their own head, and feel the drops that land on it.
-  claim if not neighbours[me].is_blind() {
-    result.clouds == storm.darkness(neighbours[me].spot.x, now)
-  }
+  claim if not neighbours[me].is_blind() { storm.is_sky(result.clouds, neighbours[me].spot.x, now) }
 
-  claim result.drops == storm.exposures[me].drops_felt(now)
+  claim result.drops == storm.exposures[me].landed_by(now)
   claim result.seconds == now / 10
 
   // Someone who's still making up their mind misses no runner who's in sight, and counts each once.
@@ -103,7 +110,7 @@ pub fn look(
       result.runners.has(other)
         == (other != me
           and them.activity.is_alarming
-          and can_see(neighbours[me].spot, them.spot, sheets))
+          and is_in_sight(neighbours[me].spot, them.spot, sheets))
     }
   }
 

@@ -24,7 +24,7 @@ pub data Storm {
 }
 
 // How long weather takes to get this far along the terrace.
-pub fn Storm.lag(self, x: Int) -> Int { x / @wind }
+pub fn Storm.lag(self, x: Int) -> Int { x.floor_div(@wind) }
 
 // A cloud's edges have been blown `wind` further along the terrace in each moment since they passed
 // the upwind end, and it's over everything that its front edge has reached and its back edge
@@ -33,25 +33,32 @@ spec fn Cloud.is_over(self, x: Int, now: Int, wind: Int) -> Bool {
   (now - @leaves + 1) * wind <= x < (now - @arrives + 1) * wind
 }
 
-pub fn Storm.darkness(self, x: Int, now: Int) -> Int {
-  // It's a cloud that's overhead right now, or else a clear sky.
-  claim if x >= 0 and @wind > 0 {
-    if @clouds.any(cloud => cloud.is_over(x, now, @wind)) {
-      any cloud in @clouds { cloud.is_over(x, now, @wind) and result == cloud.darkness }
-    } else {
-      result == 0
-    }
+// It's the darkness of a cloud that's overhead right now, or else of a clear sky.
+pub spec fn Storm.is_sky(self, darkness: Int, x: Int, now: Int) -> Bool {
+  if @wind <= 0 { return true }
+  if @clouds.any(cloud => cloud.is_over(x, now, @wind)) {
+    @clouds.any(cloud => cloud.is_over(x, now, @wind) and cloud.darkness == darkness)
+  } else {
+    darkness == 0
   }
+}
+
+pub fn Storm.darkness(self, x: Int, now: Int) -> Int {
+  claim @is_sky(result, x, now)
 
   upwind_time = now - @lag(x)
   overhead = @clouds.first_where(cloud => cloud.arrives <= upwind_time < cloud.leaves)
   overhead?.darkness else 0
 }
 
+pub spec fn Exposure.landed_by(self, now: Int) -> Int {
+  droppings = if @pigeon is some(lands) { [lands] } else { [] }
+  (@drops + droppings).count(lands => lands <= now)
+}
+
 pub fn Exposure.drops_felt(self, now: Int) -> Int {
   // All that has landed is felt, and nothing that's still to fall.
-  spec droppings = if @pigeon is some(lands) { [lands] } else { [] }
-  claim result == (@drops + droppings).count(lands => lands <= now)
+  claim result == @landed_by(now)
 
   @drops.count(lands => lands <= now) + if @pigeon is some(lands) and lands <= now { 1 } else { 0 }
 }
@@ -59,6 +66,8 @@ pub fn Exposure.drops_felt(self, now: Int) -> Int {
 // A few clouds pass harmlessly, and then a dark one leads in the black one that brings the rain.
 // The gaps vary enough that every warning is sometimes too early and sometimes too late.
 pub fn brew(edit rng: random.Rng, gardens: [Garden]) -> Storm {
+  claim result.wind > 0
+
   // The rain reaches every peg before the whistle, so no washing is left to play for.
   claim result.exposures.size == gardens.size
   claim every index, exposure in result.exposures {
