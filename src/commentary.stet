@@ -173,7 +173,7 @@ pub fn live(report: Report, reel: Film, play_span: Span) -> List<Caption> {
 
 pub fn full_time(game: Match) -> Text {
   scores = game.scores(game.whistle())
-  if play.outright_leader(scores) is some(winner) {
+  if game.leader(game.whistle()) is some(winner) {
     return "Full time! {game.players[winner].name} wins it with {scores[winner]} points."
   }
 

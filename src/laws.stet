@@ -130,3 +130,38 @@ pub spec fn is_moment_decided(
         or outings.any(outing => outing.garden == garden and outing.moment == now)
     }
 }
+
+pub spec fn points_of(player: Neighbour) -> Int { player.items.sum(item => item.points) }
+
+pub spec fn is_ahead(frame: [Neighbour], garden: Int) -> Bool {
+  0 <= garden < frame.size and every other, them in frame {
+    other == garden or points_of(them) < points_of(frame[garden])
+  }
+}
+
+pub spec fn leader_of(frame: [Neighbour]) -> Int? {
+  claim if result is some(garden) { is_ahead(frame, garden) }
+  claim every garden in 0..frame.size {
+    if is_ahead(frame, garden) { result is not none }
+  }
+
+  range_list(0, frame.size).find_where(garden => is_ahead(frame, garden))
+}
+
+// The last garden to have been ahead outright before this moment.
+pub spec fn lead_holder(leaders: [Int?], now: Int) -> Int? {
+  if 0 < now <= leaders.size { leaders[now - 1] else lead_holder(leaders, now - 1) } else { none }
+}
+
+pub spec fn is_lead_change(leaders: [Int?], now: Int) -> Bool {
+  0 <= now < leaders.size
+    and leaders[now] is some(leader)
+    and lead_holder(leaders, now) is some(holder)
+    and leader != holder
+}
+
+pub spec fn lead_change_count(frames: [List<Neighbour>]) -> Int {
+  opaque
+  leaders = frames.map(frame => leader_of(frame))
+  range_list(0, leaders.size).count(now => is_lead_change(leaders, now))
+}

@@ -150,6 +150,8 @@ pub fn play(conditions: Conditions, take players: List<Entrant>) -> Match {
 pub fn Match.whistle(self) -> Int { @frames.size - 1 }
 
 pub fn Match.scores(self, moment: Int) -> List<Int> {
+  claim result == @frames[moment].map(player => laws.points_of(player))
+
   @frames[moment].map(player => washing.score(player.items))
 }
 
@@ -161,7 +163,7 @@ pub fn Match.is_splash(self, garden: Int, moment: Int) -> Bool {
 }
 
 // Returns the garden that's ahead of all the others, if one is.
-pub fn outright_leader(scores: [Int]) -> Int? {
+fn outright_leader(scores: [Int]) -> Int? {
   claim every garden in 0..scores.size {
     (result == garden)
       == every other in 0..scores.size { other == garden or scores[other] < scores[garden] }
@@ -179,8 +181,18 @@ pub data LeadChange { moment: Int, from: Int, to: Int }
 
 // The first to pull ahead hasn't taken the lead from anyone, and drawing level doesn't take it.
 fn lead_changes_in(leaders: [Int?]) -> List<LeadChange> {
+  claim result.size == range_list(0, leaders.size).count(now => laws.is_lead_change(leaders, now))
+  claim every change in result {
+    laws.is_lead_change(leaders, change.moment)
+      and laws.lead_holder(leaders, change.moment) == change.from
+      and laws.lead_holder(leaders, change.moment + 1) == change.to
+  }
+
   var changes = List<LeadChange>(), holder: Int? = none
   for moment, leader in leaders {
+    invariant holder == laws.lead_holder(leaders, moment)
+    invariant changes.size == range_list(0, moment).count(now => laws.is_lead_change(leaders, now))
+
     to = leader else continue
     if holder is some(from) and from != to { changes.push(LeadChange { moment, from, to }) }
     holder = to
@@ -189,6 +201,22 @@ fn lead_changes_in(leaders: [Int?]) -> List<LeadChange> {
   changes
 }
 
+pub fn Match.leader(self, moment: Int) -> Int? {
+  claim result == laws.leader_of(@frames[moment])
+
+  leader = outright_leader(@scores(moment))
+  prove if leader is some(garden) { laws.is_ahead(@frames[moment], garden) }
+  prove every garden in 0..@frames[moment].size {
+    if laws.is_ahead(@frames[moment], garden) { leader == garden }
+  }
+
+  leader
+}
+
 pub fn Match.lead_changes(self) -> List<LeadChange> {
-  lead_changes_in(List.filled_by(@frames.size, moment => outright_leader(@scores(moment))))
+  claim result.size == laws.lead_change_count(@frames)
+
+  leaders = List.filled_by(@frames.size, moment => @leader(moment))
+  prove leaders == @frames.map(frame => laws.leader_of(frame))
+  lead_changes_in(leaders)
 }

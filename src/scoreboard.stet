@@ -80,7 +80,7 @@ fn tally(game: Match, reel: Film, garden: Int) -> Html {
 }
 
 pub fn panels(game: Match, reel: Film) -> Html {
-  leaders = List.filled_by(game.frames.size, now => play.outright_leader(game.scores(now)))
+  leaders = List.filled_by(game.frames.size, now => game.leader(now))
   var parts = List<Html>()
   for garden, player in game.players {
     score = counter(reel, game.frames.map(frame => washing.score(frame[garden].items)))

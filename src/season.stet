@@ -72,7 +72,7 @@ fn Standing.record(edit self, report: Report, garden: Int) {
   @played += 1
   @points += washing.score(items)
   @soaked += items.count(item => item.is_wet and item.place != :pool)
-  if play.outright_leader(game.scores(game.whistle())) == garden { @won += 1 }
+  if game.leader(game.whistle()) == garden { @won += 1 }
   for moment in 0..=game.whistle() {
     if game.is_splash(garden, moment) { @splashes += 1 }
   }
