@@ -2,6 +2,7 @@
 import random
 import ./habits { Entrant }
 import ./inquiry { Stampede }
+import ./laws
 import ./play { Conditions, LeadChange, Match }
 import ./washing
 
@@ -52,14 +53,17 @@ pub data Standing {
   points: Int = 0,
 }
 
-pub data Report {
-  number: Int,  // in the season, from 1
-  game: Match,
-  lead_changes: List<LeadChange>,
-  stampede: Stampede?,
+pub type Report {
+  pub readonly number: Int,  // in the season, from 1
+  pub readonly game: Match,
+  pub readonly lead_changes: List<LeadChange>,
+  pub readonly stampede: Stampede?,
 }
+  claim @lead_changes.size == laws.lead_change_count(@game.frames)
 
 pub fn Report.new(number: Int, take game: Match) -> Report {
+  claim result.number == number and identical(result.game, old game)
+
   lead_changes = game.lead_changes()
   Report { number, lead_changes, stampede: inquiry.investigate(game.outings), game }
 }
@@ -80,6 +84,11 @@ fn Standing.record(edit self, report: Report, garden: Int) {
   if report.follower_count() > 0 and report.stampede?.start.garden == garden { @stampedes += 1 }
 }
 
+// Lead changes come first, and the size of the stampede breaks a tie.
+spec fn Report.merit(self) -> (Int, Int) {
+  (@lead_changes.size, if @stampede is some(stampede) { stampede.followers.size } else { 0 })
+}
+
 // Keeps the best match so far, and how many lead changes each match had.
 type Shortlist { best: Report? = none, counts: List<Int> = [] }
   claim (@best is none) == @counts.is_empty()
@@ -88,7 +97,11 @@ type Shortlist { best: Report? = none, counts: List<Int> = [] }
 // A tie goes to the bigger stampede, and then to the earlier match.
 fn Shortlist.offer(edit self, take report: Report) {
   claim @counts == old @counts + [(old report).lead_changes.size]
-  claim identical(@best, old @best) or @best is some(best) and identical(best, old report)
+  claim if old @best is some(holder) and (old report).merit() <= holder.merit() {
+    identical(@best, old @best)
+  } else {
+    @best is some(best) and identical(best, old report)
+  }
 
   count = report.lead_changes.size
   is_better = match @best {
@@ -115,6 +128,13 @@ pub fn Season.position(self, row: Standing) -> Int {
 
 pub fn play_season(entrants: [Entrant], seed: Int, storms: Int) -> Season {
   require entrants.size >= 1 and storms >= 1
+
+  // The highlight is one of the matches that were played, and none of them had more lead changes.
+  claim result.matches == play.play.calls.size
+  claim any play.play(_, _) returned game { identical(game, result.highlight.game) }
+  claim every play.play(_, _) returned game {
+    laws.lead_change_count(game.frames) <= laws.lead_change_count(result.highlight.game.frames)
+  }
 
   var league = entrants.map(entrant => Standing { entrant }), shortlist = Shortlist {}
   for_each_fixture(seed, storms, entrants.size, (conditions, lineup) => {

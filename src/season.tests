@@ -21,6 +21,21 @@ test "everyone has every garden once in each storm, and the storm is the same ea
   if storms > 1 { expect fixtures[0].0 != fixtures[count].0 }
 }
 
+test "of the matches with the most lead changes, the highlight is the first with the biggest stampede" {
+  seed = each(0..20)
+  entrants = helpers.mixed_players()
+  var merits = List<(Int, Int)>()
+  for_each_fixture(seed, 3, 5, (conditions, lineup) => {
+    game = play.play(conditions, lineup.map(entrant => entrants[entrant]))
+    merits.push(
+      (game.lead_changes().size, inquiry.investigate(game.outings)?.followers.size else 0)
+    )
+  })
+
+  first_best = merits.find_where(merit => merits.all(other => other <= merit))
+  expect play_season(entrants, seed, 3).highlight.number - 1 == first_best
+}
+
 test "two loners with the same habit have the same season" {
   entrants = helpers.players_with(["run when drops 1", "run when runners 1", "run when drops 1"])
   twins = play_season(entrants, each(0..10), 3).league.filter(row => row.entrant.name != "P1")
