@@ -71,6 +71,23 @@ pub fn Report.new(number: Int, take game: Match) -> Report {
 fn Report.follower_count(self) -> Int { @stampede?.followers.size else 0 }
 
 fn Standing.record(edit self, report: Report, garden: Int) {
+  spec frames = report.game.frames
+  claim @entrant == old @entrant and @played == old @played + 1
+  claim frames.last() is some(full_time)
+    and 0 <= garden < full_time.size
+    and @points == old @points + laws.points_of(full_time[garden])
+    and @won == old @won + Int(laws.is_ahead(full_time, garden))
+    and @soaked
+      == old @soaked + full_time[garden].items.count(item => item.is_wet and item.place != :pool)
+
+  // It isn't a stampede unless somebody followed.
+  claim @stampedes
+    == old @stampedes + Int(
+      report.stampede is some(found)
+        and found.start.garden == garden
+        and not found.followers.is_empty()
+    )
+
   game = report.game
   items = game.frames[game.whistle()][garden].items
   @played += 1
@@ -126,6 +143,15 @@ pub fn Season.position(self, row: Standing) -> Int {
   1 + @league.count(other => (other.points, other.won) > (row.points, row.won))
 }
 
+fn rank(edit league: List<Standing>) {
+  claim is_permutation(league, old league)
+  claim every at in 1..league.size {
+    (league[at - 1].points, league[at - 1].won) >= (league[at].points, league[at].won)
+  }
+
+  league.sort_by(standing => (-standing.points, -standing.won))
+}
+
 pub fn play_season(entrants: [Entrant], seed: Int, storms: Int) -> Season {
   require entrants.size >= 1 and storms >= 1
 
@@ -144,7 +170,7 @@ pub fn play_season(entrants: [Entrant], seed: Int, storms: Int) -> Season {
     shortlist.offer(report)
   })
 
-  league.sort_by(standing => (-standing.points, -standing.won))
+  rank(edit league)
   highlight = shortlist.best else panic("a season has at least one match")
   Season { storms, matches: shortlist.counts.size, league, highlight }
 }

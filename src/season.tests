@@ -67,3 +67,62 @@ test "the league adds up every match, and the highlight has the most lead change
     expect (row.played, row.points, row.won) == (10, points, won)
   }
 }
+
+test "the league counts soakings, splashes and the stampedes that somebody joined" {
+  // With one follower at most, some culprits are followed and some aren't.
+  entrants = helpers.players_with([
+    "run when drops 1",
+    "run carefully when clouds 9",
+    "run when runners 1 or drops 2",
+  ])
+  var expected = Map<Text, (Int, Int, Int)>(), unfollowed = 0
+  for_each_fixture(1, 12, 3, (conditions, lineup) => {
+    game = play.play(conditions, lineup.map(entrant => entrants[entrant]))
+    stampede = inquiry.investigate(game.outings) else panic("the cloud watcher always goes")
+    if stampede.followers.is_empty() { unfollowed += 1 }
+    for garden, player in game.players {
+      items = game.frames[game.whistle()][garden].items
+      in_pool = items.count(item => item.place == :pool)
+      edit counts = expected.get_or_insert(player.name, (0, 0, 0))
+      counts.0 += items.count(item => item.points == 0) - in_pool
+      if in_pool > 0 { counts.1 += 1 }
+      if stampede.start.garden == garden and stampede.followers.size > 0 { counts.2 += 1 }
+    }
+  })
+
+  expect 0 < unfollowed < 36 and expected.any((_, counts) => counts.0 > 0 and counts.1 > 0)
+  for row in play_season(entrants, 1, 12).league {
+    expect expected.get(row.entrant.name) == (row.soaked, row.splashes, row.stampedes)
+  }
+}
+
+test "wins separate those who are level on points, and after that they share a position" {
+  entrant = helpers.mixed_players()[0]
+  results = [(50, 0), (70, 1), (50, 3), (20, 9), (50, 3)]
+  var league =
+    List.filled_by(5, at => Standing { entrant, points: results[at].0, won: results[at].1 })
+  rank(edit league)
+  season = Season { storms: 1, matches: 1, league, highlight: Report(1, helpers.mixed_match(1)) }
+  expect season.league.map(row => (season.position(row), row.points, row.won))
+    == [(1, 70, 1), (2, 50, 3), (2, 50, 3), (4, 50, 0), (5, 20, 9)]
+}
+
+test "entering a neighbour changes neither the storms nor the other gardens" (seed: Int) {
+  var days = List<Conditions>()
+  for count in [3, 4] {
+    for_each_fixture(seed, 2, count, (conditions, _) => days.push(conditions))
+  }
+
+  for (short, long) in [(days[0], days[6]), (days[3], days[10])] {
+    expect short.gardens == long.gardens[..3] and short.storm.exposures == long.storm.exposures[..3]
+    expect every now in 0..=short.storm.whistle {
+      short.storm.darkness(0, now) == long.storm.darkness(0, now)
+    }
+  }
+}
+
+test "who lives next to whom is drawn again for each storm" {
+  var pairs = Set<(Int, Int)>()
+  for_each_fixture(1, 12, 4, (_, lineup) => { _ = pairs.add((lineup[0], lineup[1])) })
+  expect pairs.size == 4 * 3
+}
