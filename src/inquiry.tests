@@ -20,6 +20,21 @@ test "when two are equally to blame, it's the earlier" {
   expect verdict([outing(5, 2, []), outing(9, 0, []), outing(20, 1, [0, 2])]) == (5, 2, [1])
 }
 
+test "the one who drew out more is blamed, though they went later" {
+  outings = [
+    outing(5, 0, []),
+    outing(6, 1, [0]),
+    outing(9, 2, []),
+    outing(12, 3, [2]),
+    outing(20, 4, [3]),
+  ]
+  expect verdict(outings) == (9, 2, [3, 4])
+}
+
+test "a follower who bluffs and then runs is counted once" {
+  expect verdict([outing(5, 0, []), outing(9, 1, [0]), outing(20, 1, [0])]) == (5, 0, [1])
+}
+
 test "a bluff isn't blamed for what the bluffer's real run started" {
   expect verdict([outing(5, 0, []), outing(90, 0, []), outing(99, 1, [0])]) == (90, 0, [1])
 }

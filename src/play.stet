@@ -123,6 +123,10 @@ pub fn play(conditions: Conditions, take players: List<Entrant>) -> Match {
   }
 
   // Everyone sets off just when their own rule fires on what they can see from where they stand.
+  claim every at in 1..result.outings.size {
+    result.outings[at - 1].moment <= result.outings[at].moment
+  }
+
   claim result.outings.all(outing => 1 <= outing.moment < result.frames.size)
   claim every now in 1..result.frames.size {
     laws.is_moment_decided(conditions, result.players, result.frames[now - 1], result.outings, now)
@@ -132,6 +136,7 @@ pub fn play(conditions: Conditions, take players: List<Entrant>) -> Match {
   var outings = List<Outing>()
   for now in 1..conditions.storm.whistle + 1 {
     invariant frames.size == now and laws.is_fair_start(conditions.gardens, frames[0])
+    invariant every at in 1..outings.size { outings[at - 1].moment <= outings[at].moment }
     invariant outings.all(outing => 1 <= outing.moment < now)
     invariant every done in 1..now {
       laws.is_moment_scored(conditions.storm, frames[done - 1], frames[done], done)

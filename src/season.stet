@@ -60,6 +60,7 @@ pub type Report {
   pub readonly stampede: Stampede?,
 }
   claim @lead_changes.size == laws.lead_change_count(@game.frames)
+  claim if @stampede is some(found) { inquiry.is_verdict(found, @game.outings, @game.outings.size) }
 
 pub fn Report.new(number: Int, take game: Match) -> Report {
   claim result.number == number and identical(result.game, old game)
