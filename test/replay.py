@@ -1,8 +1,10 @@
 #!/usr/bin/env python3
 """Watches the saved SVG as a viewer would, scores the match from what's on screen, and compares
-that with what the command printed. It shares no code with the program."""
+that with what the command printed. It works out where things are drawn too, since a label can be
+right on a drawing that's in the wrong place. It shares no code with the program."""
 import bisect
 import functools
+import math
 import os
 import re
 import subprocess
@@ -10,6 +12,8 @@ import xml.etree.ElementTree as ET
 
 SVG = "{http://www.w3.org/2000/svg}"
 RATES = {"sheet": 3, "shirt": 2, "pants": 1, "sock": 1}
+GARDEN_WIDTH = 180
+WET_COLOUR = "#4a6f9e"
 
 
 @functools.cache
@@ -32,6 +36,33 @@ def value_at(group, attribute, time):
     return values[bisect.bisect_right(times, time) - 1]
 
 
+def transforms_at(group, time):
+    """The group's transforms as (name, numbers), part of the way between two keys if it glides."""
+    if not track(group) or track(group)[0] != "transform":
+        listed = re.findall(r"(\w+)\((.*?)\)", group.get("transform", ""))
+        return [(name, [float(each) for each in numbers.split()]) for name, numbers in listed]
+    _, times, values = track(group)
+    motion = group.find(SVG + "animateTransform")
+    at = bisect.bisect_right(times, time) - 1
+    numbers = [float(each) for each in values[at].split()]
+    if motion.get("calcMode") == "linear":
+        part = (time - times[at]) / (times[at + 1] - times[at])
+        numbers = [a + (float(b) - a) * part for a, b in zip(numbers, values[at + 1].split())]
+    return [(motion.get("type"), numbers)]
+
+
+def transformed(x, y, name, numbers):
+    if name == "translate":
+        return x + numbers[0], y + numbers[1]
+    if name == "scale":
+        return x * numbers[0], y * numbers[-1]
+    angle = math.radians(numbers[0])
+    if name == "skewY":
+        return x, y + x * math.tan(angle)
+    assert name == "rotate"
+    return x * math.cos(angle) - y * math.sin(angle), x * math.sin(angle) + y * math.cos(angle)
+
+
 class Screen:
     def __init__(self, path):
         self.root = ET.parse(path).getroot()
@@ -41,18 +72,39 @@ class Screen:
             self.marked.setdefault(element.get("class"), []).append(element)
         ids = {element.get("id") for element in self.root.iter()}
         assert all(use.get("href")[1:] in ids for use in self.root.iter(SVG + "use"))
+        self.ground = self.parents[self.root.find(".//*[@href='#house']")]
 
     def lineage(self, element):
         while element is not None:
             yield element
             element = self.parents.get(element)
 
+    def shows(self, element, time):
+        return all(value_at(each, "display", time) != "none" for each in self.lineage(element))
+
     def visible(self, mark, time):
-        return [
-            element
-            for element in self.marked.get(mark, [])
-            if all(value_at(each, "display", time) != "none" for each in self.lineage(element))
-        ]
+        return [element for element in self.marked.get(mark, []) if self.shows(element, time)]
+
+    def where(self, element, time, within=None):
+        """Where the element's origin is drawn, on the screen or within a group."""
+        x, y = 0, 0
+        for group in self.lineage(element):
+            if group is within:
+                break
+            for name, numbers in reversed(transforms_at(group, time)):
+                x, y = transformed(x, y, name, numbers)
+        return x, y
+
+    def feet(self, garden, time):
+        return self.where(self.marked[f"g{garden}-feet"][0], time, self.ground)
+
+    def garden_under(self, element, time):
+        return self.where(element, time, self.ground)[0] // GARDEN_WIDTH
+
+    def caption(self, time):
+        shown = self.visible("caption", time)
+        assert len(shown) <= 1, "one caption is on top of another"
+        return "".join(shown[0].itertext()) if shown else ""
 
     def strips(self, mark):
         return [self.parents[use] for use in self.marked[mark][0].iter(SVG + "use")]
@@ -74,7 +126,15 @@ class Screen:
         is_wet = "wet" in shown
         # Wet washing that has been carried indoors gets no tick.
         assert len(places) == 1 or (is_wet and not places), (garden, peg, shown)
-        return (places[0] if places else "indoors"), is_wet
+        place = places[0] if places else "indoors"
+
+        # It's drawn in its owner's garden, and looks as wet there as it does on the scoreboard.
+        if place != "indoors":
+            (drawing,) = self.visible(f"g{garden}-{peg}-{place}", time)
+            assert self.garden_under(drawing, time) == garden, (garden, peg, place)
+            soaked = drawing.iterfind(f".//*[@fill='{WET_COLOUR}']")
+            assert place == "pool" or any(self.shows(each, time) for each in soaked) == is_wet
+        return place, is_wet
 
     def kind(self, garden, peg):
         return next(self.marked[f"g{garden}-{peg}-line"][0].iter(SVG + "use")).get("href")[1:]
@@ -82,6 +142,67 @@ class Screen:
 
 def table(text):
     return [re.split(r"  +", line.strip()) for line in text.splitlines()[1:]]
+
+
+def check_ring(screen, culprit):
+    """The ring is drawn round the culprit wherever they go, and is in shot for the verdict."""
+    (ring,) = screen.marked[f"g{culprit}-ring"]
+    times = [step / 1000 for step in range(1000) if screen.shows(ring, step / 1000)]
+    for time in times:
+        assert screen.garden_under(ring, time) == culprit, "the ring is in someone else's garden"
+        assert math.dist(screen.where(ring, time, screen.ground), screen.feet(culprit, time)) < 1
+    stage = screen.root.find(".//*[@id='stage']/*")
+    x, y = screen.where(ring, times[-1])
+    assert screen.caption(times[-1]).startswith("The verdict")
+    assert 0 < x < float(stage.get("width")) and 0 < y < float(stage.get("height"))
+
+
+def is_behind_sheet(screen, eye, other, time):
+    """Whether the way from one pair of feet to another passes under a sheet that's on screen."""
+    for mark in screen.marked:
+        hanging = re.fullmatch(r"g(\d+)-(\d)-line", mark or "")
+        if not hanging or screen.kind(*hanging.groups()) != "sheet":
+            continue
+        for sheet in screen.visible(mark, time):
+            # It hangs 62 above the ground. Its ends are left out, since its middle is rounded.
+            x, y = screen.where(sheet, time, screen.ground)
+            ends = [(x + along, y + 62 - along * 13 / 16) for along in (-19, 19)]
+            if are_apart(ends, eye, other) and are_apart((eye, other), *ends):
+                return True
+    return False
+
+
+def are_apart(line, one, other):
+    (x, y), (far_x, far_y) = line
+    sides = [(far_x - x) * (spot[1] - y) - (far_y - y) * (spot[0] - x) for spot in (one, other)]
+    return sides[0] * sides[1] < 0
+
+
+def check_witnesses(screen, names, culprit, follower_count):
+    """Sight lines join the heads of those whom the caption names, and lead back to the culprit."""
+    freezes = {}
+    for line in screen.root.iterfind(f".//{SVG}path[@stroke='#ffe600']"):
+        freezes.setdefault(screen.parents[line], []).append(line)
+    assert len(freezes) == min(follower_count, 4)
+
+    running = {culprit}
+    for freeze, lines in freezes.items():
+        time = sum(track(freeze)[1][1:3]) / 2
+
+        def owner(x, y):
+            gardens = range(len(names))
+            (garden,) = (each for each in gardens if math.dist(screen.feet(each, time), (x, y + 50)) < 14)
+            return garden
+
+        ends = [[int(each) for each in re.findall(r"-?\d+", line.get("d"))] for line in lines]
+        (witness,) = {owner(*each[:2]) for each in ends}
+        seen = [owner(*each[2:]) for each in ends]
+        who = " and ".join(names[each] for each in seen) if len(seen) < 3 else f"{len(seen)} neighbours"
+        assert screen.caption(time) == f"Freeze it there! {names[witness]} saw {who} heading for the washing."
+        for runner in seen:
+            assert not is_behind_sheet(screen, screen.feet(witness, time), screen.feet(runner, time), time)
+        assert witness not in running and running & set(seen)
+        running.add(witness)
 
 
 def check(*arguments):
@@ -127,10 +248,22 @@ def check(*arguments):
             fate = "pool" if place == "pool" else "rain" if is_wet else points[garden][peg]
             washing.append(f"{screen.kind(garden, peg)} {fate}")
         name = "".join(screen.marked[f"g{garden}-name"][0].itertext())
+        assert screen.garden_under(screen.marked[f"g{garden}-score"][0], 0) == garden
         assert rows[garden] == [str(garden + 1), name, str(sum(points[garden])), ", ".join(washing)]
     assert f"with {len(leaders) - 1} lead change" in printed
     (culprit,) = circled
-    assert re.search(f"INQUIRY: {re.escape(rows[culprit][1])} (started it|went first)", printed)
+    names = [row[1] for row in rows]
+    verdict = re.search(f"INQUIRY: ({re.escape(names[culprit])} (started it|went first).*)", printed)[1]
+    followers = re.search(r"and (\d+) neighbours? followed", verdict)
+    check_ring(screen, culprit)
+    check_witnesses(screen, names, culprit, int(followers[1]) if followers else 0)
+
+    captions = {screen.caption(step / 200) for step in range(200)}
+    assert f"The verdict: {verdict}" in captions
+    totals = [sum(each) for each in points]
+    ahead = [name for name, total in zip(names, totals) if total == max(totals)]
+    winners = [f"Full time! {ahead[0]} wins it with {max(totals)} points."] if len(ahead) == 1 else []
+    assert winners == [caption for caption in captions if caption.startswith("Full time! ")]
 
     standings = [[text.text for text in row.iter(SVG + "text")] for row in screen.visible("standing", 0.999)]
     assert [row[:2] + row[3:] + row[2:3] for row in standings] == league
