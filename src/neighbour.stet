@@ -125,6 +125,18 @@ pub fn Neighbour.act(edit self, habit: Habit, routes: Routes, view: View) -> Dec
   claim @items.size == (old @items).size
   claim every peg, item in @items { item.is_moved_from((old @items)[peg]) }
 
+  // Washing is only taken down at its peg, and only gets indoors by the door.
+  claim every peg, item in @items {
+    if item.place != (old @items)[peg].place {
+      if item.place == :arms { @spot == routes.pegs[peg].stand() } else { @spot == routes.door }
+    }
+  }
+
+  // Nobody stays in until their line is bare, however wet it is.
+  claim if @activity == :indoors and old @activity != :indoors {
+    @items.all(item => item.place == :indoors or item.place == :pool)
+  }
+
   if @activity.is_watching and decide(habit.run, view, false) is some(decision) {
     @activity = :startled
     @pause = reaction_time
@@ -199,6 +211,7 @@ fn step(from: Spot, target: Spot, stride: Int, seen_pool: Spot?) -> Spot {
 
 // Whatever was piled over their eyes ends up in the water.
 pub fn Neighbour.fall_in(edit self, pool: Spot) {
+  claim @activity == :floundering and @spot == pool
   claim @items.size == (old @items).size
   claim every peg, item in @items {
     item == (old @items)[peg]

@@ -71,6 +71,28 @@ test "being careful is slower" (seed: Int) {
     < careful.count(state => state.items[0].place == :line)
 }
 
+test "wet washing is fetched too" {
+  garden = garden_for(1)
+  var gran = Neighbour(garden)
+  for edit item in gran.items { item.pass_moment(true) }
+  entry = habit(each("run when drops 1", "run carefully when drops 1"))
+  for _ in 0..200 {
+    _ = gran.act(entry, routes_of(garden), View { drops: 1, pool: garden.pool })
+  }
+
+  expect gran.activity == :indoors and gran.items.all(item => item.place == :indoors)
+}
+
+test "a fall costs time" {
+  garden = garden_for(1)
+  var gran = Neighbour(garden)
+  gran.fall_in(garden.pool)
+  for _ in 0..floundering_time {
+    _ = gran.act(habit("run when drops 1"), routes_of(garden), View { pool: garden.pool })
+    expect gran.activity == :floundering and gran.spot == garden.pool
+  }
+}
+
 test "a bluffer strolls out once, and touches nothing" {
   states = lived(garden_for(1), "bluff when clouds 3, run when drops 1", View { clouds: 3 })
   expect activities(states) == [:bluffing, :sauntering_back, :sitting]

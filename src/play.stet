@@ -40,6 +40,17 @@ fn play_garden(
   claim laws.is_wash_scored(old player.items, player.items, soakings, now)
   claim (old player).would_decide(result, habit, view)
 
+  // Whoever steps into the pool falls, and nobody who can see it loses any washing to it.
+  claim if (old player.spot).is_clear_of(garden.pool) and not player.spot.is_clear_of(garden.pool) {
+    player.activity == :floundering and not player.is_blind()
+  }
+
+  claim if view.pool == garden.pool {
+    every peg, item in player.items {
+      (item.place == :pool) == ((old player.items)[peg].place == :pool)
+    }
+  }
+
   was_in_pool = player.spot.is_in(garden.pool)
   decision = player.act(habit, neighbour.routes_of(garden), view)
   if player.spot.is_in(garden.pool) and not was_in_pool { player.fall_in(garden.pool) }
