@@ -16,3 +16,18 @@ test "there's a splash just if someone fell in, and a basket just for the bluffe
     expect svg.contains("#splash") == fell_in and svg.contains("#basket") == (garden == 0)
   }
 }
+
+test "a drop is drawn on a head just when it's felt there" {
+  conditions = helpers.conditions_for(1, 3)
+  game = play.play(conditions, helpers.players_with(["run when seconds 999"; 3]))
+  garden = each(0..3)
+  exposure = conditions.storm.exposures[garden]
+  head = head_spot(game.frames[0][garden])
+  for now in 1..=game.whistle() {
+    var reel = Film()
+    _ = reel.hold(now, 100)
+    landing = "translate({head.x} {head.y - 14})'><use href='#drop'"
+    expect owner(game, reel, garden).text().count(landing)
+      == exposure.drops_felt(now) - exposure.drops_felt(now - 1)
+  }
+}

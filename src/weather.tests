@@ -33,3 +33,27 @@ test "a longer terrace doesn't change the storm over the first gardens" (seed: I
   ((_, short), (_, long)) = (day(seed, 3), day(seed, 5))
   expect short.exposures == long.exposures[..3] and short.downpour == long.downpour
 }
+
+test "the drops and the downpour come down the terrace with the wind" (seed: Int) {
+  (gardens, storm) = day(seed, 9)
+  for index, garden in gardens {
+    exposure = storm.exposures[index]
+    for at, soaked in exposure.soakings {
+      expect 1 <= soaked - storm.downpour - garden.pegs[at].middle().x / storm.wind <= 18
+    }
+
+    // No drop falls from a clear sky or a grey one, and they keep coming until the downpour.
+    expect exposure.drops.all(lands => storm.darkness(garden.deckchair.x, lands) == 9)
+    rain_arrives = storm.downpour + garden.deckchair.x / storm.wind
+    expect exposure.drops.last() is some(last) and 1 <= rain_arrives - last <= 16
+  }
+}
+
+test "clouds come one at a time, and only the one that brings the downpour is a 9" (seed: Int) {
+  (_, storm) = day(seed, 2)
+  for at, cloud in storm.clouds {
+    expect cloud.arrives < cloud.leaves and 1 <= cloud.darkness <= 9
+    expect (cloud.darkness == 9) == (cloud.arrives <= storm.downpour < cloud.leaves)
+    if at > 0 { expect storm.clouds[at - 1].leaves <= cloud.arrives }
+  }
+}
