@@ -47,6 +47,9 @@ test "a bad entry is refused with the reason" {
     ("G\nran: run when drops 1", "control character"),
     ("Gran:", "a habit is one"),
     ("Gran: run when drops 1, run when drops 2", "a habit is one"),
+    ("Gran: run when drops 1, run carefully when drops 2", "a habit is one"),
+    ("Gran: run carefully when drops 1, run when drops 2", "a habit is one"),
+    ("Gran: bluff when drops 1, bluff when drops 2, run when drops 3", "a habit is one"),
     ("Gran: bluff when drops 1", "even a bluffer"),
     ("Gran: run when", "expected a trigger"),
     ("Gran: run when drops 1 or", "expected a trigger"),

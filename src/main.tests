@@ -11,6 +11,15 @@ test "the same seed gives the same season, and another seed another" with scenar
   })
 }
 
+test "a season has 12 storms, or as many as are asked for" with scenarios {
+  (arguments, storms) = each(("", 12), ("--storms 13", 13))
+  with_tool(() => {
+    printed = run_command(arguments).stdout
+    expect printed.contains("after {storms} storms\n")
+      and printed.contains(" of {storms * 7}, with")
+  })
+}
+
 test "an entrant joins the league, and plays by their own rule" with scenarios {
   with_tool(() => {
     lines = run_command("--storms 1 --enter 'Gran: run when seconds 999'").stdout.lines()
