@@ -31,10 +31,59 @@ test "the pundits give the real reason for an outing" {
   ]
 }
 
+test "a lead change is called for whoever took it" {
+  report = Report(1, helpers.mixed_match(each(0..20)))
+  calls = remarks(report).filter(remark => remark.news is :lead | :decider)
+  expect calls.size == report.lead_changes.size
+  for at, change in report.lead_changes {
+    // Each wording names the new leader first.
+    named = calls[at].words.split('P').list()[1..].map(rest => rest[..1].to_int())
+    expect calls[at].moment == change.moment and named == [change.to, change.from]
+  }
+}
+
+test "the pundits count the dry washing as the scoreboard does" {
+  var homecomings = 0, washouts = 0
+  for seed in 0..20 {
+    game = helpers.mixed_match(seed)
+    for now in 1..=game.whistle() {
+      for garden, player in game.frames[now] {
+        (_, words) = incident(game, garden, now) else continue
+        dry = player.items.count(item => item.points > 0)
+        if words.contains("lost the lot") {
+          expect dry == 0
+          washouts += 1
+        } else if words.contains(" dry") {
+          expect words.contains("{dry} of 6 dry") or words.contains("on {dry} dry")
+          if player.items.any(item => item.place == :indoors and item.is_wet) { homecomings += 1 }
+        }
+      }
+    }
+  }
+
+  expect homecomings > 0 and washouts > 0
+}
+
+test "the Cup goes to the top of the league, and is shared by those who are level" {
+  highlight = Report(1, helpers.mixed_match(1))
+  (runner_up, words) = each((9, "The Cup is shared by P0 and P1."), (8, "So P0 lifts the Cup."))
+  points = [9, runner_up, 1]
+  league = List.filled_by(3, at => season.Standing {
+    entrant: highlight.game.players[at],
+    points: points[at],
+  })
+
+  expect sign_off(Season { storms: 1, matches: 1, league, highlight }).starts_with(words)
+}
+
 test "full time names a winner only if there is one" {
   conditions = helpers.conditions_for(1, 2)
   idle = "run when seconds 999"
   expect full_time(play.play(conditions, helpers.players_with([idle, idle]))).contains("washout")
   expect full_time(play.play(conditions, helpers.players_with([idle, "run when seconds 1"])))
     .contains("P1 wins")
+
+  var level = play.play(conditions, helpers.players_with([idle, "run when seconds 1"]))
+  for edit frame in level.frames { frame[0] = frame[1] }
+  expect full_time(level).contains("dead heat")
 }

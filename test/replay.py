@@ -157,6 +157,18 @@ def check_ring(screen, culprit):
     assert 0 < x < float(stage.get("width")) and 0 < y < float(stage.get("height"))
 
 
+def check_slow_motion(screen, culprit, name):
+    """While the pundit says to watch the culprit, they're circled, and are seen to set off."""
+    (caption,) = (each for each in screen.marked["caption"] if "Watch this" in "".join(each.itertext()))
+    assert "".join(caption.itertext()).startswith(f"Watch this, Peg. {name} ")
+    times = [step / 1000 for step in range(1000) if screen.shows(caption, step / 1000)]
+    assert all(screen.visible(f"g{culprit}-ring", time) for time in times)
+    figure = screen.parents[screen.marked[f"g{culprit}-feet"][0]]
+    bubbles = [use for use in figure.iter(SVG + "use") if use.get("href") in ("#alarm", "#whistling")]
+    bubbles = [each for each in bubbles if not screen.shows(each, times[0])]
+    assert any(screen.shows(each, time) for each in bubbles for time in times)
+
+
 def is_behind_sheet(screen, eye, other, time):
     """Whether the way from one pair of feet to another passes under a sheet that's on screen."""
     for mark in screen.marked:
@@ -248,7 +260,9 @@ def check(*arguments):
             fate = "pool" if place == "pool" else "rain" if is_wet else points[garden][peg]
             washing.append(f"{screen.kind(garden, peg)} {fate}")
         name = "".join(screen.marked[f"g{garden}-name"][0].itertext())
-        assert screen.garden_under(screen.marked[f"g{garden}-score"][0], 0) == garden
+        panel = screen.parents[screen.marked[f"g{garden}-score"][0]]
+        assert screen.garden_under(panel, 0) == garden
+        assert [text.text for text in panel.iter(SVG + "text")] in ([row[1], row[-1]] for row in league)
         assert rows[garden] == [str(garden + 1), name, str(sum(points[garden])), ", ".join(washing)]
     assert f"with {len(leaders) - 1} lead change" in printed
     (culprit,) = circled
@@ -256,6 +270,7 @@ def check(*arguments):
     verdict = re.search(f"INQUIRY: ({re.escape(names[culprit])} (started it|went first).*)", printed)[1]
     followers = re.search(r"and (\d+) neighbours? followed", verdict)
     check_ring(screen, culprit)
+    check_slow_motion(screen, culprit, names[culprit])
     check_witnesses(screen, names, culprit, int(followers[1]) if followers else 0)
 
     captions = {screen.caption(step / 200) for step in range(200)}
