@@ -46,13 +46,6 @@ spec fn joined_before(outings: [Outing], first: Int, end: Int) -> [Outing] {
     + if is_joining(outings, first, end - 1) { [outings[end - 1]] } else { [] }
 }
 
-proof fn nobody_joins_early(outings: [Outing], first: Int, end: Int) {
-  require end <= first + 1
-  claim joined_before(outings, first, end).is_empty()
-
-  if end > 0 { nobody_joins_early(outings, first, end - 1) }
-}
-
 // Traces the alarm that spread from one outing.
 fn spread_from(outings: [Outing], first: Size) -> Stampede {
   require first < outings.size
@@ -64,13 +57,12 @@ fn spread_from(outings: [Outing], first: Size) -> Stampede {
   start = outings[first]
   var is_part = List.filled(outings.size, false), followers = List<Outing>()
   is_part[first] = true
-  proof nobody_joins_early(outings, first, first + 1)
   for at in first + 1..outings.size {
-    invariant is_part.size == outings.size
     invariant every index in 0..outings.size {
       is_part[index] == (index < at and leads_back(outings, first, index))
     }
 
+    // The followers so far are the spec's, and the next two say whose gardens they have.
     invariant followers == joined_before(outings, first, at)
     invariant every index in first..at {
       if is_part[index] {

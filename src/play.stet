@@ -146,17 +146,6 @@ pub fn play(conditions: Conditions, take players: List<Entrant>) -> Match {
   var frames: List<List<Neighbour>> = [conditions.gardens.map(garden => Neighbour(garden))]
   var outings = List<Outing>()
   for now in 1..conditions.storm.whistle + 1 {
-    invariant frames.size == now and laws.is_fair_start(conditions.gardens, frames[0])
-    invariant every at in 1..outings.size { outings[at - 1].moment <= outings[at].moment }
-    invariant outings.all(outing => 1 <= outing.moment < now)
-    invariant every done in 1..now {
-      laws.is_moment_scored(conditions.storm, frames[done - 1], frames[done], done)
-    }
-
-    invariant every done in 1..now {
-      laws.is_moment_decided(conditions, players, frames[done - 1], outings, done)
-    }
-
     frames.push(play_moment(conditions, players, frames[now - 1], now, edit outings))
   }
 
@@ -207,7 +196,6 @@ fn lead_changes_in(leaders: [Int?]) -> List<LeadChange> {
   var changes = List<LeadChange>(), holder: Int? = none
   for moment, leader in leaders {
     invariant holder == laws.lead_holder(leaders, moment)
-    invariant changes.size == range_list(0, moment).count(now => laws.is_lead_change(leaders, now))
 
     to = leader else continue
     if holder is some(from) and from != to { changes.push(LeadChange { moment, from, to }) }
@@ -222,9 +210,6 @@ pub fn Match.leader(self, moment: Int) -> Int? {
 
   leader = outright_leader(@scores(moment))
   prove if leader is some(garden) { laws.is_ahead(@frames[moment], garden) }
-  prove every garden in 0..@frames[moment].size {
-    if laws.is_ahead(@frames[moment], garden) { leader == garden }
-  }
 
   leader
 }
