@@ -28,6 +28,13 @@ test "an entrant joins the league, and plays by their own rule" with scenarios {
   })
 }
 
+test "everyone who's entered plays" with scenarios {
+  with_tool(() => {
+    printed = run_command("--storms 1 -e 'Al: run when drops 3' -e 'Vi: run when clouds 8'").stdout
+    expect printed.contains(" of 9, with") and printed.contains(" Al ") and printed.contains(" Vi ")
+  })
+}
+
 test "a wrong command line is refused" with scenarios {
   with_tool(() => {
     expect run_command("--storms 0").exit_code == 2

@@ -70,6 +70,7 @@ spec fn Decision.is_due_to(self, rule: Rule, view: View) -> Bool {
 fn decide(rule: Rule, view: View, is_bluff: Bool) -> Decision? {
   claim (result is not none) == fires(rule, view)
   claim if result is some(made) { made.is_bluff == is_bluff and made.is_due_to(rule, view) }
+  claim if result is some(made) { rule.groups.has(made.reason) }
   claim if result is some(made) { made.followed.is_empty() or made.followed == view.runners }
 
   alone = Senses { clouds: view.clouds, drops: view.drops, seconds: view.seconds }
