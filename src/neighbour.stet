@@ -91,7 +91,12 @@ pub fn Neighbour.new(garden: Garden) -> Neighbour {
   Neighbour { spot: garden.deckchair, items: garden.pegs.map(peg => Item(peg.kind)) }
 }
 
-pub fn Neighbour.is_blind(self) -> Bool { washing.armful_height(@items) > eye_level }
+pub fn Neighbour.is_blind(self) -> Bool {
+  claim result
+    == (@items.filter(item => item.place == :arms).sum(item => item.kind.bulk) > eye_level)
+
+  washing.armful_height(@items) > eye_level
+}
 
 // They set off as soon as their own rule fires, and a real run comes before a bluff.
 pub spec fn Neighbour.would_decide(self, decision: Decision?, habit: Habit, view: View) -> Bool {
