@@ -32,8 +32,8 @@
   match isn't a change, and nor is drawing level. A match that ends level has no winner.
 - Between matches with as many lead changes, the highlight is the bigger stampede, then the earlier.
 - Someone has followed others only if their rule wouldn't have fired with nobody in sight. The culprit
-  is whoever drew out the most neighbours, directly or through others, and then the earliest. The
-  film shows the first four followers.
+  is whoever drew out the most neighbours, directly or through others, and then the earliest. A
+  bluff and the bluffer's real run are judged separately. The film shows the first four followers.
 - In the league, wins separate those who are level on points, and after that they share a position.
   "Soaked" counts the items that the rain got, unless they ended up in the pool, and "Stampedes" the
   matches in which they were the culprit and were followed.
