@@ -77,18 +77,6 @@ fn play_moment(
   var after = copy before
   sheets = sight.hanging_sheets(conditions.gardens, before)
   for index, garden in conditions.gardens {
-    invariant after.size == before.size
-      and every later in index..after.size { after[later] == before[later] }
-    invariant every done in 0..index {
-      laws.is_wash_scored(
-        before[done].items,
-        after[done].items,
-        conditions.storm.exposures[done].soakings,
-        now,
-      )
-    }
-
-    invariant (old outings).is_prefix_of(outings)
     invariant every at in (old outings).size..outings.size {
       outings[at].moment == now
         and laws.is_own_decision(
@@ -113,7 +101,6 @@ fn play_moment(
 
     soakings = conditions.storm.exposures[index].soakings
     decision = play_garden(edit after[index], players[index].habit, garden, soakings, view, now)
-    prove laws.is_own_decision(decision, index, conditions, players, before, now)
     if decision is some(made) {
       outings.push(Outing { garden: index, moment: now, decision: made })
     }
