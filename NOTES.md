@@ -39,3 +39,4 @@
   matches in which they were the culprit and were followed.
 - The SVG replaces any file of the same name. A wrong option or entry exits with 2, and output that
   can't be written with 1.
+- If the SVG goes to standard output, as with `-o /dev/stdout`, the results go to standard error.

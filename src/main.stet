@@ -1,6 +1,7 @@
 import cli
 import io
 import system
+import unix { Stderr }
 import ./regulars
 import ./replay
 import ./results
@@ -26,16 +27,30 @@ fn complain(exit_code: u8, message: Str) -> u8 {
   io.report(exit_code, "laundry-cup: {system.unquoted_line(message)}")
 }
 
+// The results make way for a highlight that has gone to standard output.
+fn print_results(text: Str, is_stdout_taken: Bool) {
+  if not is_stdout_taken {
+    io.write_stdout(text)
+  } else if Stderr.write(text) is :failed(reason) {
+    fail io.error("standard error", reason)
+  }
+}
+
 fn main() -> u8 {
   options = cli.read<Options>("laundry-cup") catch e { return cli.report(e) }
   entrants = regulars.field_with(options.enter) catch bad { return complain(2, bad.problem) }
   played = season.play_season(entrants, options.seed, options.storms)
   out: Path = if options.out is some(file) { file.path() } else { "laundry-cup.svg" }
+
+  // Ask before saving, which replaces the file. If `out` can't be looked at, the save will say so.
+  is_stdout_taken = io.is_same_file(out, "/dev/stdout") catch _ { false }
   io.save_or_print(out, add => add(replay.svg(played))) catch e {
     return complain(1, "can't save the highlight: {e}")
   }
 
-  io.write_stdout(results.text(played)) catch e { return complain(1, "the results were lost: {e}") }
+  print_results(results.text(played), is_stdout_taken) catch e {
+    return complain(1, "the results were lost: {e}")
+  }
 
   0
 }

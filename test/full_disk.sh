@@ -6,4 +6,8 @@ if [ ! -c /dev/full ]; then
 fi
 
 "$PROGRAM" --storms 1 >/dev/full 2>complaint
-[ $? -eq 1 ] && grep -q "the results were lost" complaint
+[ $? -eq 1 ] && grep -q "the results were lost" complaint || exit 1
+
+# That goes for standard error too, which gets them when the highlight has standard output.
+"$PROGRAM" --storms 1 -o /dev/stdout >cup.svg 2>/dev/full
+[ $? -eq 1 ]
