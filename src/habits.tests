@@ -44,6 +44,8 @@ test "a bad entry is refused with the reason" {
   (entry, reason) = each(
     ("Gran", "a name, a colon and a habit"),
     (" : run when drops 1", "blank"),
+    ("\u{3164}: run when drops 1", "blank"),
+    ("\u{2800}: run when drops 1", "blank"),
     ("G\nran: run when drops 1", "control character"),
     ("Gran:", "a habit is one"),
     ("Gran: run when drops 1, run when drops 2", "a habit is one"),

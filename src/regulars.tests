@@ -14,3 +14,10 @@ test "entrants join the seven regulars, and can't share a name with each other" 
     problem: "ZOË already lives on the terrace",
   }
 }
+
+test "an extra space or an invisible character doesn't make a new name" {
+  name = each("Bald  Derek", "Dot\u{200b}")
+  expect field_with(["{name}: run when drops 3"]) fails BadEntry {
+    problem: "{name} already lives on the terrace",
+  }
+}
