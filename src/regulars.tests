@@ -1,3 +1,5 @@
+import unicode
+
 test "the terrace has the four neighbours that the spec describes" {
   field = field_with([]).map(entrant => entrant.habit)
   rules = field.map(habit => habit.run.text())
@@ -20,4 +22,37 @@ test "an extra space or an invisible character doesn't make a new name" {
   expect field_with(["{name}: run when drops 3"]) fails BadEntry {
     problem: "{name} already lives on the terrace",
   }
+}
+
+fn is_refused(name: Str) -> Bool {
+  _ = field_with(["{name}: run when drops 3"]) catch _ { return true }
+  false
+}
+
+test "no character that leaves no mark makes a name, or a new name" {
+  // Besides the spaces, these are drawn as a gap. The rest take up no room.
+  gaps = ['\u{115f}', '\u{2800}', '\u{3164}', '\u{ffa0}']
+  for code in 0..=0x10_ffff {
+    letter = Char.of(u32(code)) else continue
+    is_gap = letter.is_space() or gaps.has(letter)
+    if not is_gap and not unicode.is_default_ignorable(letter) { continue }
+    inside = if is_gap { "Bald{letter}Derek" } else { "D{letter}ot" }
+    names = ["{letter}", "{letter} {letter}", "{letter} Dot{letter}", "Sly {letter} Sid", inside]
+    expect names.filter(name => not is_refused(name)) == []
+  }
+}
+
+test "a name that looks different is let in, just as it was typed" {
+  name = each(
+    "Do t",
+    "Dót",
+    "Dot.",
+    "BaldDerek",
+    "Mary  Jane",
+    "\u{2801}",
+    "\u{1f469}\u{200d}\u{1f33e}",                          // a farmer, made with a joiner
+    "\u{639}\u{644}\u{6cc}\u{200c}\u{631}\u{636}\u{627}",  // Alireza, spelled with a non-joiner
+  )
+
+  expect field_with(["{name}: run when drops 3"])[7].name == name
 }
