@@ -19,7 +19,8 @@
 7. The neighbour I enter follows the rule that I wrote, or I'm told what's wrong with it.
 
 ## Other rules
-- The seven regulars always play. Two neighbours can't share a name, even in different case.
+- The seven regulars always play. Two neighbours can't share a name, even in different case, with
+  wider gaps between its words or with invisible characters added. A name can't be blank.
 - A seed's storms and gardens don't change when neighbours are entered. Who lives next to whom is
   drawn again for each storm.
 - Everyone looks at the same instant and then moves. Once they've set off for real, they don't turn

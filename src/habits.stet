@@ -65,6 +65,23 @@ pub fn Habit.text(self) -> Text {
 
 pub data Entrant { name: Text, habit: Habit }
 
+// The Hangul fillers and the empty Braille cell aren't spaces to Unicode, but are drawn as one.
+const fillers = ['\u{115f}', '\u{2800}', '\u{3164}', '\u{ffa0}']
+
+// What a viewer sees of a name: its words, one space apart, without any invisible characters.
+pub fn as_seen(name: Str) -> Text {
+  var seen = ""
+  for letter in name.chars {
+    if fillers.has(letter) {
+      seen.push(' ')
+    } else if not unicode.is_default_ignorable(letter) {
+      seen.push_char(letter)
+    }
+  }
+
+  unicode.words(seen).join(" ")
+}
+
 // What's wrong with an entry, in words for whoever typed it.
 pub data BadEntry { problem: Text }
 
@@ -75,7 +92,7 @@ pub fn parse_entrant(entry: Str) -> Entrant {
   }
 
   name = unicode.trim(typed_name)
-  if unicode.display_width(name) == 0 { fail BadEntry { problem: "the name is blank" } }
+  if unicode.display_width(as_seen(name)) == 0 { fail BadEntry { problem: "the name is blank" } }
   if name.chars.any(letter => letter.is_unsafe_to_print() or letter is '\n' | '\t') {
     fail BadEntry { problem: "the name has a control character in it" }
   }

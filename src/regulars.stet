@@ -20,7 +20,7 @@ pub fn field_with(entries: [Text]) -> List<Entrant> {
       fail BadEntry { problem: "can't enter '{entry}': {bad.problem}" }
     }
 
-    if not names.add(unicode.name_key(entrant.name)) {
+    if not names.add(unicode.name_key(habits.as_seen(entrant.name))) {
       fail BadEntry { problem: "{entrant.name} already lives on the terrace" }
     }
 
