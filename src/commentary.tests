@@ -1,4 +1,5 @@
 import ./helpers
+import ./regulars
 
 test "captions come one at a time, with long enough to read, and the start and the last lead change are called" {
   report = Report(1, helpers.mixed_match(each(0..20)))
@@ -29,6 +30,15 @@ test "the pundits give the real reason for an outing" {
     "didn't like the look of that cloud",
     "went by the clock",
   ]
+}
+
+test "someone who's seen at the door with an armful isn't heading for the washing" {
+  game = season.play_season(regulars.field_with([]), 1, 12).highlight.game
+  nell = game.outings.first_where(outing => game.players[outing.garden].name == "Nervous Nell")
+    else panic("she goes in this match")
+  pru = game.frames[nell.moment - 1][nell.decision.followed[0]]
+  expect pru.activity == :carrying and pru.items.all(item => item.place != :line)
+  expect motive(game, nell) == "saw Auntie Pru taking the washing in"
 }
 
 test "a lead change is called for whoever took it" {
