@@ -190,6 +190,22 @@ def are_apart(line, one, other):
     return sides[0] * sides[1] < 0
 
 
+def deed(screen, garden, time):
+    """What a runner can be seen to be doing."""
+    places = [screen.item(garden, peg, time)[0] for peg in range(6)]
+    if "arms" in places:
+        return "taking the washing in"
+    assert "line" in places, "there's nothing left to run for"
+    return "heading for the washing"
+
+
+def sets_off_to_bluff(screen, garden, thaw):
+    """Whether they're whistling in the first moment after a freeze."""
+    time = next(tick for tick in screen.ticks() if tick > thaw + 1e-5)
+    figure = screen.parents[screen.marked[f"g{garden}-feet"][0]]
+    return any(screen.shows(tune, time) for tune in figure.iterfind(".//*[@href='#whistling']"))
+
+
 def check_witnesses(screen, names, culprit, follower_count):
     """Sight lines join the heads of those whom the caption names, and lead back to the culprit."""
     freezes = {}
@@ -210,7 +226,11 @@ def check_witnesses(screen, names, culprit, follower_count):
         (witness,) = {owner(*each[:2]) for each in ends}
         seen = [owner(*each[2:]) for each in ends]
         who = " and ".join(names[each] for each in seen) if len(seen) < 3 else f"{len(seen)} neighbours"
-        assert screen.caption(time) == f"Freeze it there! {names[witness]} saw {who} heading for the washing."
+        deeds = {deed(screen, runner, time) for runner in seen}
+        why = f"saw {who} {deeds.pop() if len(deeds) == 1 else 'on the move'}"
+        if sets_off_to_bluff(screen, witness, track(freeze)[1][2]):
+            why = "strolled out with an empty basket"
+        assert screen.caption(time) == f"Freeze it there! {names[witness]} {why}.", (screen.caption(time), why)
         for runner in seen:
             assert not is_behind_sheet(screen, screen.feet(witness, time), screen.feet(runner, time), time)
         assert witness not in running and running & set(seen)
@@ -287,4 +307,5 @@ def check(*arguments):
 for seed in range(1, 9):
     check("--seed", str(seed))
 check("--storms", "1", "-e", "<Zoë> & 'Co': run carefully when drops 3", "-e", "Rip: run when seconds 999")
+check("--seed", "2", "--storms", "1", "-e", "Len: bluff when runners 1, run when clouds 9")
 check("--storms", "1", *(f"--enter=Twin {n}: run when runners {1 + n % 3}" for n in range(33)))
