@@ -17,15 +17,24 @@ type News = start | decider | splash | lead | panic | outing | colour
 
 data Remark { moment: Int, news: News, pundit: Pundit, words: Text }
 
+// Says what the runners whom someone followed were doing when they were seen.
+fn sighting(game: Match, outing: Outing) -> Str {
+  frame = game.frames[outing.moment - 1]
+  runners = outing.decision.followed
+  laden = runners.count(garden => frame[garden].items.any(item => item.place == :arms))
+  if laden == 0 { return "heading for the washing" }
+  if laden == runners.size { "taking the washing in" } else { "on the move" }
+}
+
 // Says why someone set off, as in "felt a drop".
 pub fn motive(game: Match, outing: Outing) -> Text {
   decision = outing.decision
   if decision.is_bluff { return "strolled out with an empty basket" }
   match decision.followed.map(garden => game.players[garden].name) {
     [] => {}
-    [one] => return "saw {one} heading for the washing"
-    [one, other] => return "saw {one} and {other} heading for the washing"
-    else => return "saw {decision.followed.size} neighbours heading for the washing"
+    [one] => return "saw {one} {sighting(game, outing)}"
+    [one, other] => return "saw {one} and {other} {sighting(game, outing)}"
+    else => return "saw {decision.followed.size} neighbours {sighting(game, outing)}"
   }
 
   // Of several triggers, a drop is the most newsworthy, and the time the least.
