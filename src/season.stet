@@ -62,6 +62,12 @@ pub type Report {
   claim @lead_changes.size == laws.lead_change_count(@game.frames)
   claim if @stampede is some(found) { inquiry.is_verdict(found, @game.outings, @game.outings.size) }
 
+  // There's an inquiry whenever someone went unprompted, and only such an outing is blamed.
+  claim match @stampede {
+    some(found) => found.start.decision.followed.is_empty()
+    none => @game.outings.all(outing => not outing.decision.followed.is_empty())
+  }
+
 pub fn Report.new(number: Int, take game: Match) -> Report {
   claim result.number == number and identical(result.game, old game)
 
@@ -144,17 +150,22 @@ pub fn Season.position(self, row: Standing) -> Int {
   1 + @league.count(other => (other.points, other.won) > (row.points, row.won))
 }
 
-fn rank(edit league: List<Standing>) {
-  claim is_permutation(league, old league)
-  claim every at in 1..league.size {
+spec fn is_ranked(league: [Standing]) -> Bool {
+  every at in 1..league.size {
     (league[at - 1].points, league[at - 1].won) >= (league[at].points, league[at].won)
   }
+}
+
+fn rank(edit league: List<Standing>) {
+  claim is_permutation(league, old league)
+  claim is_ranked(league)
 
   league.sort_by(standing => (-standing.points, -standing.won))
 }
 
 pub fn play_season(entrants: [Entrant], seed: Int, storms: Int) -> Season {
   require entrants.size >= 1 and storms >= 1
+  claim is_ranked(result.league)
 
   // The highlight is one of the matches that were played, and none of them had more lead changes.
   claim result.matches == play.play.calls.size
