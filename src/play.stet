@@ -37,6 +37,9 @@ fn play_garden(
   now: Int,
 ) -> Decision? {
   require player.items.size == soakings.size
+
+  // They're shown their own pool, unless it's behind their armful.
+  proved require view.pool == if player.is_blind() { none } else { garden.pool }
   claim laws.is_wash_scored(old player.items, player.items, soakings, now)
   claim (old player).would_decide(result, habit, view)
 
@@ -93,6 +96,8 @@ fn play_moment(
       laws.is_own_decision(none, done, conditions, players, before, now)
         or outings.any(outing => outing.garden == done and outing.moment == now)
     }
+
+    invariant every later in index..before.size { after[later] == before[later] }
 
     view = sight.look(index, before, sheets, garden, conditions.storm, now)
     prove if before[index].activity.is_watching {
