@@ -131,6 +131,40 @@ pub spec fn is_moment_decided(
     }
 }
 
+// What a decision, or the lack of one, does to whoever made it.
+pub spec fn is_acted_on(decision: Decision?, before: Neighbour, after: Neighbour) -> Bool {
+  opaque
+  if decision is some(made) {
+    return after.activity == if made.is_bluff { :bluffing } else { :startled }
+  }
+
+  match before.activity {
+    :sitting => after.activity == :sitting and after.spot == before.spot
+    :bluffing | :sauntering_back => after.activity.is_watching or before.is_blind()
+    else => not after.activity.is_watching
+  }
+}
+
+// Those who have an outing in this moment set off, nobody else does, and nobody turns back.
+pub spec fn is_moment_acted_on(
+  before: [Neighbour],
+  after: [Neighbour],
+  outings: [Outing],
+  now: Int,
+) -> Bool {
+  before.size == after.size
+    and (every outing in outings {
+      if outing.moment == now {
+        0 <= outing.garden < before.size
+          and is_acted_on(outing.decision, before[outing.garden], after[outing.garden])
+      }
+    })
+    and every garden in 0..before.size {
+      is_acted_on(none, before[garden], after[garden])
+        or outings.any(outing => outing.garden == garden and outing.moment == now)
+    }
+}
+
 pub spec fn points_of(player: Neighbour) -> Int { player.items.sum(item => item.points) }
 
 pub spec fn is_ahead(frame: [Neighbour], garden: Int) -> Bool {

@@ -112,6 +112,9 @@ pub spec fn Neighbour.would_decide(self, decision: Decision?, habit: Habit, view
 // Plays one moment, and returns the decision if it's the one in which they set off.
 pub fn Neighbour.act(edit self, habit: Habit, routes: Routes, view: View) -> Decision? {
   claim (old self).would_decide(result, habit, view)
+  claim if result is some(made) {
+    @spot == old @spot and @activity == if made.is_bluff { :bluffing } else { :startled }
+  }
 
   // Nobody leaves their deckchair otherwise, and nobody turns back from a real run.
   claim if old @activity == :sitting and result is none {

@@ -42,6 +42,7 @@ fn play_garden(
   proved require view.pool == if player.is_blind() { none } else { garden.pool }
   claim laws.is_wash_scored(old player.items, player.items, soakings, now)
   claim (old player).would_decide(result, habit, view)
+  claim laws.is_acted_on(result, old player, player)
 
   // Whoever steps into the pool falls, and nobody who can see it loses any washing to it.
   claim if (old player.spot).is_clear_of(garden.pool) and not player.spot.is_clear_of(garden.pool) {
@@ -74,6 +75,7 @@ fn play_moment(
   proved require outings.all(outing => outing.moment < now)
   claim laws.is_moment_scored(conditions.storm, before, result, now)
   claim laws.is_moment_decided(conditions, players, before, outings, now)
+  claim laws.is_moment_acted_on(before, result, outings, now)
   claim (old outings).is_prefix_of(outings)
   claim every at in (old outings).size..outings.size { outings[at].moment == now }
 
@@ -94,6 +96,16 @@ fn play_moment(
 
     invariant every done in 0..index {
       laws.is_own_decision(none, done, conditions, players, before, now)
+        or outings.any(outing => outing.garden == done and outing.moment == now)
+    }
+
+    invariant every at in (old outings).size..outings.size {
+      mover = outings[at].garden
+      0 <= mover < index and laws.is_acted_on(outings[at].decision, before[mover], after[mover])
+    }
+
+    invariant every done in 0..index {
+      laws.is_acted_on(none, before[done], after[done])
         or outings.any(outing => outing.garden == done and outing.moment == now)
     }
 
@@ -133,6 +145,11 @@ pub fn play(conditions: Conditions, take players: List<Entrant>) -> Match {
   claim result.outings.all(outing => 1 <= outing.moment < result.frames.size)
   claim every now in 1..result.frames.size {
     laws.is_moment_decided(conditions, result.players, result.frames[now - 1], result.outings, now)
+  }
+
+  // The outings that are recorded are the ones that happen.
+  claim every now in 1..result.frames.size {
+    laws.is_moment_acted_on(result.frames[now - 1], result.frames[now], result.outings, now)
   }
 
   var frames: List<List<Neighbour>> = [conditions.gardens.map(garden => Neighbour(garden))]
