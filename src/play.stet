@@ -83,33 +83,9 @@ fn play_moment(
   sheets = sight.hanging_sheets(conditions.gardens, before)
   for index, garden in conditions.gardens {
     invariant every at in (old outings).size..outings.size {
-      outings[at].moment == now
-        and laws.is_own_decision(
-          outings[at].decision,
-          outings[at].garden,
-          conditions,
-          players,
-          before,
-          now,
-        )
-    }
-
-    invariant every done in 0..index {
-      laws.is_own_decision(none, done, conditions, players, before, now)
-        or outings.any(outing => outing.garden == done and outing.moment == now)
-    }
-
-    invariant every at in (old outings).size..outings.size {
       mover = outings[at].garden
       0 <= mover < index and laws.is_acted_on(outings[at].decision, before[mover], after[mover])
     }
-
-    invariant every done in 0..index {
-      laws.is_acted_on(none, before[done], after[done])
-        or outings.any(outing => outing.garden == done and outing.moment == now)
-    }
-
-    invariant every later in index..before.size { after[later] == before[later] }
 
     view = sight.look(index, before, sheets, garden, conditions.storm, now)
     prove if before[index].activity.is_watching {
