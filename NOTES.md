@@ -5,6 +5,14 @@
   by item, so a soaked sock loses all that it earned and the sheet that's indoors keeps its own.
 - **Is "the best stampede" the match with the most lead changes?** We take it to be. The size of the
   stampede only breaks ties, so now and then the inquiry finds that nobody followed anybody.
+- **Should the downpour count as drops?** We count only the warning drops and the pigeon. So someone
+  who's entered with `run when drops 14` sits through the rain. Counting it would save none of their
+  washing, but their run would alarm others.
+- **Does carried washing get wet where it is, or where it hung?** We go by its peg, wherever it has
+  been taken. So it can turn wet up to about 0.6 s before the rain on screen reaches its carrier, or
+  stay dry for a second or two in it. Going by the carrier would change the scores for every seed.
+- **Should names that only look alike be refused?** "Dot" with a Cyrillic o is let in as a new name.
+  Refusing it would take a table of look-alike letters, and could turn away real names.
 
 ## Rules that must always hold
 1. My washing earns points for every moment that it hangs dry, and an item that gets wet is worth
@@ -33,8 +41,9 @@
   match isn't a change, and nor is drawing level. A match that ends level has no winner.
 - Between matches with as many lead changes, the highlight is the bigger stampede, then the earlier.
 - Someone has followed others only if their rule wouldn't have fired with nobody in sight. The culprit
-  is whoever drew out the most neighbours, directly or through others, and then the earliest. A
-  bluff and the bluffer's real run are judged separately. The film shows the first four followers.
+  is whoever drew out the most neighbours, directly or through others, and then the earliest, and
+  then the furthest upwind. A bluff and the bluffer's real run are judged separately. The film shows
+  the first four followers.
 - In the league, wins separate those who are level on points, and after that they share a position.
   "Soaked" counts the items that the rain got, unless they ended up in the pool, and "Stampedes" the
   matches in which they were the culprit and were followed.
