@@ -1,18 +1,7 @@
 # Notes
 
 ## Open questions about the spec
-- **Does the rain cost a neighbour one item's points, or the whole line's?** We take "washing" item
-  by item, so a soaked sock loses all that it earned and the sheet that's indoors keeps its own.
-- **Is "the best stampede" the match with the most lead changes?** We take it to be. The size of the
-  stampede only breaks ties, so now and then the inquiry finds that nobody followed anybody.
-- **Should the downpour count as drops?** We count only the warning drops and the pigeon. So someone
-  who's entered with `run when drops 14` sits through the rain. Counting it would save none of their
-  washing, but their run would alarm others.
-- **Does carried washing get wet where it is, or where it hung?** We go by its peg, wherever it has
-  been taken. So it can turn wet up to about 0.6 s before the rain on screen reaches its carrier, or
-  stay dry for a second or two in it. Going by the carrier would change the scores for every seed.
-- **Should names that only look alike be refused?** "Dot" with a Cyrillic o is let in as a new name.
-  Refusing it would take a table of look-alike letters, and could turn away real names.
+None. The owner has settled the earlier five, which now head the other rules.
 
 ## Rules that must always hold
 1. My washing earns points for every moment that it hangs dry, and an item that gets wet is worth
@@ -20,13 +9,21 @@
 2. Nobody acts on what they can't see: not a runner behind a sheet, not weather that's yet to come,
    and not a paddling pool behind an armful.
 3. Everyone faces the same storms, and has each garden, the upwind one too, once in each.
-4. The replay shows the match that was scored, down to the last sock.
-5. No match of the season had more lead changes than the one that's replayed.
+4. Whichever match I watch, the film shows what was scored, down to the last sock.
+5. No match of the season had more lead changes than the highlight.
 6. The inquiry circles someone who set off unprompted, and only blames them for neighbours who
    really followed.
 7. The neighbour I enter follows the rule that I wrote, or I'm told what's wrong with it.
+8. Every point that my neighbour earned is counted once, as kept, rained on or lost in the pool, and
+   their totals agree with the league.
+9. Following or watching changes no match and no league row.
 
 ## Other rules
+- The rain costs points item by item, so a sheet that's indoors keeps its own when a sock is soaked.
+- The highlight goes by lead changes, so now and then its inquiry finds that nobody followed anybody.
+- Only the warning drops and the pigeon count as drops. The downpour adds none.
+- Carried washing gets wet by its peg, wherever it has been taken.
+- A look-alike letter, such as a Cyrillic o in "Dot", makes a new name.
 - The seven regulars always play. Two neighbours can't share a name, even in different case, with
   wider gaps between its words or with invisible characters added. A name can't be blank.
 - A seed's storms and gardens don't change when neighbours are entered. Who lives next to whom is
@@ -47,6 +44,19 @@
 - In the league, wins separate those who are level on points, and after that they share a position.
   "Soaked" counts the items that the rain got, unless they ended up in the pool, and "Stampedes" the
   matches in which they were the culprit and were followed.
+- `--follow` compares names as entries do, and shows the name as the league has it.
+- An item loses what it had earned to whichever wet it first, or to the pool if both did in one
+  moment. So a rained-on item that ends up in the pool is under Rain in the form, though the match's
+  table says "pool" and the league doesn't count it as soaked.
+- In the form, a place is one more than the number who scored more. A run is put down to the first
+  `or` part that held with nobody in sight, or else the first that held. A bluff isn't a run, and a
+  repeated part's matches go to its first row.
+- `--watch best` goes by the highest place, outright before shared, and then the most points. `worst`
+  goes by the most points lost, and then the fewest kept. The earliest match takes any tie that's left.
+- A followed neighbour's star never hides washing. After full time, one caption says why they ran or
+  that they didn't, and another what they kept and lost.
+- In an inquiry, a sight line is never drawn across a hanging sheet, and a cloud that gets the blame
+  is in shot.
 - The SVG replaces any file of the same name. A wrong option or entry exits with 2, and output that
   can't be written with 1.
 - If the SVG goes to standard output, as with `-o /dev/stdout`, the results go to standard error.
