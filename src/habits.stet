@@ -45,11 +45,11 @@ pub fn Rule.reason(self, senses: Senses) -> List<Trigger>? {
   @groups.first_where(group => group.all(trigger => trigger.fires(senses)))
 }
 
-pub fn Rule.text(self) -> Text {
-  @groups
-    .map(group => group.map(each => "{each.sense.name} {each.at_least}").join(" and "))
-    .join(" or ")
+pub fn group_text(group: [Trigger]) -> Text {
+  group.map(each => "{each.sense.name} {each.at_least}").join(" and ")
 }
+
+pub fn Rule.text(self) -> Text { @groups.map(group => group_text(group)).join(" or ") }
 
 pub data Habit {
   run: Rule,

@@ -145,6 +145,11 @@ pub fn Match.scores(self, moment: Int) -> List<Int> {
   @frames[moment].map(player => washing.score(player.items))
 }
 
+// The outing on which this garden's owner went for their washing, and wasn't bluffing.
+pub fn Match.real_run(self, garden: Int) -> Outing? {
+  @outings.first_where(outing => outing.garden == garden and not outing.decision.is_bluff)
+}
+
 // Whether this is the moment at which someone went into their pool.
 pub fn Match.is_splash(self, garden: Int, moment: Int) -> Bool {
   moment > 0

@@ -13,6 +13,12 @@ const regulars: List<Text> = [
   "Auntie Pru: run when clouds 6 and runners 1",
 ]
 
+fn name_key(name: Str) -> Text { unicode.name_key(habits.as_seen(name)) }
+
+pub fn find(field: [Entrant], name: Str) -> Int? {
+  field.find_where(entrant => name_key(entrant.name) == name_key(name))
+}
+
 pub fn field_with(entries: [Text]) -> List<Entrant> {
   var field = List<Entrant>(), names = Set<Text>()
   for entry in regulars + entries {
@@ -20,7 +26,7 @@ pub fn field_with(entries: [Text]) -> List<Entrant> {
       fail BadEntry { problem: "can't enter '{entry}': {bad.problem}" }
     }
 
-    if not names.add(unicode.name_key(habits.as_seen(entrant.name))) {
+    if not names.add(name_key(entrant.name)) {
       fail BadEntry { problem: "{entrant.name} already lives on the terrace" }
     }
 

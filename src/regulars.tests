@@ -56,3 +56,9 @@ test "a name that looks different is let in, just as it was typed" {
 
   expect field_with(["{name}: run when drops 3"])[7].name == name
 }
+
+test "a neighbour is found by any name that would be refused as theirs, and by no other" {
+  field = field_with(["Zoë: run when drops 3"])
+  expect ["ZOË", " bald  derek ", "Dot\u{200b}"].map(name => find(field, name)) == [7, 1, 2]
+  expect ["Zoe", "Derek", "", "D\u{43e}t"].all(name => find(field, name) is none)
+}

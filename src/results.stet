@@ -1,7 +1,11 @@
 // The results, as the command prints them.
 import unicode
+import ./form { Form, Performance }
+import ./habits
+import ./ledger { Ledger }
 import ./season { Report, Season, Standing }
 import ./washing { Item }
+import ./weather
 
 pub const league_headings: List<Text> = [
   "Points", "Played", "Won", "Soaked", "Splashes", "Stampedes",
@@ -56,6 +60,58 @@ pub fn headline(played: Season) -> Text {
   "Match {played.highlight.number} of {played.matches}, with {changes}"
 }
 
+// The match clock, in seconds and tenths.
+pub fn clock_text(moment: Int) -> Text {
+  "{moment / weather.moments_per_second}.{moment % weather.moments_per_second}"
+}
+
+fn ledger_cells(points: Ledger) -> List<Text> {
+  [points.kept, points.rain, points.pool].map(count => count.with_commas())
+}
+
+fn run_cells(row: Performance) -> List<Text> {
+  run = row.run else return ["-", "never", "-"]
+  saw = if run.saw.is_empty() { "-" } else { run.saw.join(", ") }
+  [clock_text(run.moment), habits.group_text(run.part), saw]
+}
+
+fn form_table(followed: Form) -> Text {
+  var rows: List<List<Text>> = [
+    ["Match", "Garden", "Place", "Points", "Rain", "Pool", "Ran", "Because", "Saw"],
+  ]
+
+  for at, row in followed.matches {
+    sharing = if row.is_shared { "=" } else { "" }
+    finish: List<Text> = ["{at + 1}", "{row.garden + 1}", "{sharing}{row.place}"]
+    rows.push(finish + ledger_cells(row.points) + run_cells(row))
+  }
+
+  unicode.format_table(rows, [:right; 7])
+}
+
+fn total_row(label: Str, matches: [Performance]) -> List<Text> {
+  points = ledger.total(matches.map(row => row.points))
+  won = matches.count(row => row.is_win())
+  average = if matches.is_empty() { "-" } else { (points.kept / matches.size).with_commas() }
+  counts: List<Text> = [label, matches.size.with_commas(), won.with_commas()]
+  counts + ledger_cells(points) + [average]
+}
+
+fn totals_table(followed: Form) -> Text {
+  var rows: List<List<Text>> = [["Because", "Matches", "Won", "Points", "Rain", "Pool", "Average"]]
+  for at, part in followed.entrant.habit.run.groups {
+    rows.push(total_row(habits.group_text(part), followed.sent_by(at)))
+  }
+
+  rows.append([total_row("never", followed.sat_out()), total_row("all", followed.matches)])
+  unicode.format_table(rows, [:left, :right, :right, :right, :right, :right, :right])
+}
+
+fn form_text(played: Season) -> Text {
+  followed = played.form else return ""
+  "\nFORM: {followed.entrant.name}\n\n{form_table(followed)}\n{totals_table(followed)}"
+}
+
 pub fn text(played: Season) -> Text {
   league = unicode.format_table(league_rows(played), [
     :right,
@@ -76,6 +132,6 @@ pub fn text(played: Season) -> Text {
 
     {match_table(played.highlight)}
     INQUIRY: {verdict(played.highlight)}
-
+    {form_text(played)}
     """
 }

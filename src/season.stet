@@ -1,5 +1,6 @@
 // A season: every storm is played once for each way round the terrace.
 import random
+import ./form { Form, Performance }
 import ./habits { Entrant }
 import ./inquiry { Stampede }
 import ./laws
@@ -143,6 +144,7 @@ pub data Season {
   matches: Int,
   league: List<Standing>,  // best first
   highlight: Report,
+  form: Form? = none,  // of the neighbour who's followed
 }
 
 // Those who are level on points and wins share a position.
@@ -163,7 +165,8 @@ fn rank(edit league: List<Standing>) {
   league.sort_by(standing => (-standing.points, -standing.won))
 }
 
-pub fn play_season(entrants: [Entrant], seed: Int, storms: Int) -> Season {
+// `followed` is a position in `entrants`.
+pub fn play_season(entrants: [Entrant], seed: Int, storms: Int, followed: Int? = none) -> Season {
   require entrants.size >= 1 and storms >= 1
   claim is_ranked(result.league)
 
@@ -175,14 +178,25 @@ pub fn play_season(entrants: [Entrant], seed: Int, storms: Int) -> Season {
   }
 
   var league = entrants.map(entrant => Standing { entrant }), shortlist = Shortlist {}
+  var matches = List<Performance>()
   for_each_fixture(seed, storms, entrants.size, (conditions, lineup) => {
     game = play.play(conditions, lineup.map(entrant => entrants[entrant]))
     report = Report(shortlist.counts.size + 1, game)
-    for garden, entrant in lineup { league[entrant].record(report, garden) }
+    for garden, entrant in lineup {
+      league[entrant].record(report, garden)
+      if entrant == followed { matches.push(Performance(report.game, garden)) }
+    }
+
     shortlist.offer(report)
   })
 
   rank(edit league)
   highlight = shortlist.best else panic("a season has at least one match")
-  Season { storms, matches: shortlist.counts.size, league, highlight }
+  Season {
+    storms,
+    matches: shortlist.counts.size,
+    league,
+    highlight,
+    form: followed.map(at => Form { entrant: entrants[at], matches }),
+  }
 }

@@ -126,3 +126,19 @@ test "who lives next to whom is drawn again for each storm" {
   for_each_fixture(1, 12, 4, (_, lineup) => { _ = pairs.add((lineup[0], lineup[1])) })
   expect pairs.size == 4 * 3
 }
+
+test "a form has every match, agrees with the league, and shares its matches out once each" {
+  (seed, followed) = (each(0..4), each(0..6))
+  repetitive = "Rep: run when drops 5 or runners 2 and clouds 9 or drops 5"
+  entrants = helpers.mixed_players() + [habits.parse_entrant(repetitive)]
+  played = play_season(entrants, seed, 2, followed)
+  theirs = played.form else panic("someone is followed")
+  row = played.league.first_where(row => row.entrant == entrants[followed]) else panic("they play")
+  expect theirs.entrant == row.entrant and theirs.matches.size == played.matches
+  expect theirs.matches.sum(each => each.points.kept) == row.points
+  expect theirs.matches.count(each => each.is_win()) == row.won
+
+  var shares = theirs.sat_out()
+  for part in 0..row.entrant.habit.run.groups.size { shares.append(theirs.sent_by(part)) }
+  expect shares.size == played.matches and theirs.matches.all(each => shares.has(each))
+}

@@ -1,0 +1,42 @@
+// One neighbour's season, match by match.
+import ./habits { Entrant, Trigger }
+import ./ledger { Ledger }
+import ./play { Match }
+
+// When and why they set off for real.
+pub data Run {
+  moment: Int,
+  part: List<Trigger>,  // the "or" part of their rule that sent them
+  saw: List<Text>,      // the runners whom it needed, upwind first
+}
+
+pub data Performance { garden: Int, place: Int, is_shared: Bool, points: Ledger, run: Run? }
+
+pub fn Performance.new(game: Match, garden: Int) -> Performance {
+  scores = game.scores(game.whistle())
+  Performance {
+    garden,
+    place: 1 + scores.count(score => score > scores[garden]),
+    is_shared: scores.count(score => score == scores[garden]) > 1,
+    points: ledger.of_garden(game, garden),
+    run: game.real_run(garden).map(outing => Run {
+      moment: outing.moment,
+      part: outing.decision.reason,
+      saw: outing.decision.followed.map(runner => game.players[runner].name),
+    }),
+  }
+}
+
+pub fn Performance.is_win(self) -> Bool { @place == 1 and not @is_shared }
+
+pub data Form { entrant: Entrant, matches: List<Performance> = [] }
+
+// The matches in which this "or" part of their rule sent them. If it's written twice, the first
+// has them all.
+pub fn Form.sent_by(self, part: Int) -> List<Performance> {
+  parts = @entrant.habit.run.groups
+  if parts.find(parts[part]) != part { return [] }
+  @matches.filter(each => each.run is some(run) and run.part == parts[part])
+}
+
+pub fn Form.sat_out(self) -> List<Performance> { @matches.filter(each => each.run is none) }
