@@ -13,7 +13,7 @@ const block_width = 1160
 
 pub fn title(played: Season) -> Html {
   """
-    <g transform='translate({scenery.width(played.highlight.game) / 2} 0)' text-anchor='middle'
+    <g transform='translate({scenery.width(played.featured().game) / 2} 0)' text-anchor='middle'
       font-weight='bold'>
     <rect x='-470' y='70' width='940' height='170' rx='16' fill='#101728' fill-opacity='.92'/>
     <g transform='translate(-376 212) scale(1.4)'>{prop("cup")}</g>
@@ -28,7 +28,7 @@ fn cells(texts: [Text], size: Int) -> Html {
 
 // Drawn along y = 0.
 fn league_row(played: Season, row: Standing, height: Int) -> Html {
-  garden = played.highlight.game.players.find(row.entrant) else panic("everyone plays every match")
+  garden = played.featured().game.players.find(row.entrant) else panic("everyone plays every match")
   position = played.position(row)
   (ink, paper) = if position == 1 { ("#ffd43b", "#4a4020") } else { ("#fff", "#202b47") }
   """
@@ -43,7 +43,7 @@ fn league_row(played: Season, row: Standing, height: Int) -> Html {
 }
 
 pub fn league_table(played: Season) -> Html {
-  width = scenery.width(played.highlight.game)
+  width = scenery.width(played.featured().game)
   block_count = played.league.size.ceil_div(rows_in_block)
   row_count = played.league.size.ceil_div(block_count)
   height = min(58, 440 / row_count)

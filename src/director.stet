@@ -110,7 +110,7 @@ fn Programme.hear_witness(edit self, game: Match, follower: Outing) {
 }
 
 pub fn direct(played: Season) -> Programme {
-  report = played.highlight
+  report = played.featured()
   var programme = Programme { reel: Film(), camera: Camera() }
   opening = programme.reel.hold(0, 3500)
   programme.cue(opening, :title)

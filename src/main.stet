@@ -6,6 +6,7 @@ import ./regulars
 import ./replay
 import ./results
 import ./season
+import ./viewing
 
 type StormCount = Int where it >= 1, "has to be 1 or more"
 
@@ -17,13 +18,17 @@ type StormCount = Int where it >= 1, "has to be 1 or more"
 data Options {
   enter: List<Text>,        // add a neighbour, as often as you like
   follow: Text?,            // print this neighbour's form, match by match
+  watch: Text?,             // replay a match: its number, or the followed neighbour's best or worst
   out: cli.File?,           // where to save the highlight (laundry-cup.svg by default)
   seed: Int = 1,            // picks the season's weather
   storms: StormCount = 12,  // each is played once for every neighbour
 }
 
 Options is cli.Cli {
-  enter as "-e --enter ENTRY", follow as "--follow NAME", out as "-o --out FILE"
+  enter as "-e --enter ENTRY",
+  follow as "--follow NAME",
+  watch as "--watch WHICH",
+  out as "-o --out FILE"
 }
 
 fn complain(exit_code: u8, message: Str) -> u8 {
@@ -42,13 +47,11 @@ fn print_results(text: Str, is_stdout_taken: Bool) {
 fn main() -> u8 {
   options = cli.read<Options>("laundry-cup") catch e { return cli.report(e) }
   entrants = regulars.field_with(options.enter) catch bad { return complain(2, bad.problem) }
-  var followed: Int? = none
-  if options.follow is some(name) {
-    followed = regulars.find(entrants, name)
-      else return complain(2, "can't follow '{name}': nobody of that name lives on the terrace")
+  viewer = viewing.parse(options.follow, options.watch, entrants, options.storms) catch bad {
+    return complain(2, bad.problem)
   }
 
-  played = season.play_season(entrants, options.seed, options.storms, followed)
+  played = season.play_season(entrants, options.seed, options.storms, viewer)
   out: Path = if options.out is some(file) { file.path() } else { "laundry-cup.svg" }
 
   // Ask before saving, which replaces the file. If `out` can't be looked at, the save will say so.

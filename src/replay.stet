@@ -44,7 +44,7 @@ fn badge(words: Str) -> Html {
 data Overlays { on_ground: List<Html> = [], on_screen: List<Html> = [] }
 
 fn overlays(played: Season, programme: Programme) -> Overlays {
-  (game, reel) = (played.highlight.game, programme.reel)
+  (game, reel) = (played.featured().game, programme.reel)
   middle = scenery.width(game) / 2
   var all = Overlays {}
   for cue in programme.cues {
@@ -89,7 +89,7 @@ fn stage(game: Match, programme: Programme, markings: [Html]) -> Html {
 }
 
 pub fn svg(played: Season) -> Text {
-  game = played.highlight.game
+  game = played.featured().game
   programme = director.direct(played)
   reel = programme.reel
   (width, height) = (scenery.width(game), caption_top + caption_height)
@@ -105,7 +105,7 @@ pub fn svg(played: Season) -> Text {
     <rect y='{stage_height}' width='{width}' height='{height - stage_height}' fill='#101728'/>
     <g transform='translate(0 {stage_height})'>{scoreboard.panels(game, reel)}</g>
     <g transform='translate(0 {caption_top})'>{captions}</g>
-    <g transform='translate({width - 12} 12)'>{scoreboard.clock(played.highlight, reel)}</g>
+    <g transform='translate({width - 12} 12)'>{scoreboard.clock(played.featured(), reel)}</g>
     {graphics.on_screen}
     </svg>
 

@@ -56,8 +56,8 @@ pub fn verdict(report: Report) -> Text {
 }
 
 pub fn headline(played: Season) -> Text {
-  changes = played.highlight.lead_changes.size.with_noun("lead change", "lead changes")
-  "Match {played.highlight.number} of {played.matches}, with {changes}"
+  changes = played.featured().lead_changes.size.with_noun("lead change", "lead changes")
+  "Match {played.featured().number} of {played.matches}, with {changes}"
 }
 
 // The match clock, in seconds and tenths.
@@ -128,10 +128,10 @@ pub fn text(played: Season) -> Text {
     THE BACK GARDEN LAUNDRY CUP, after {played.storms.with_noun("storm", "storms")}
 
     {league}
-    HIGHLIGHT: {headline(played)}
+    {if played.replay is none { "HIGHLIGHT" } else { "REPLAY" }}: {headline(played)}
 
-    {match_table(played.highlight)}
-    INQUIRY: {verdict(played.highlight)}
+    {match_table(played.featured())}
+    INQUIRY: {verdict(played.featured())}
     {form_text(played)}
     """
 }

@@ -5,6 +5,7 @@ import ./habits { Entrant }
 import ./inquiry { Stampede }
 import ./laws
 import ./play { Conditions, LeadChange, Match }
+import ./viewing { Viewing }
 import ./washing
 
 // Says which place in a storm's draw has this garden on this turn.
@@ -144,8 +145,12 @@ pub data Season {
   matches: Int,
   league: List<Standing>,  // best first
   highlight: Report,
-  form: Form? = none,  // of the neighbour who's followed
+  replay: Report? = none,  // the match that the user chose to watch
+  form: Form? = none,      // of the neighbour who's followed
 }
+
+// The match that's printed and filmed.
+pub fn Season.featured(self) -> read Report { @replay else @highlight }
 
 // Those who are level on points and wins share a position.
 pub fn Season.position(self, row: Standing) -> Int {
@@ -165,8 +170,12 @@ fn rank(edit league: List<Standing>) {
   league.sort_by(standing => (-standing.points, -standing.won))
 }
 
-// `followed` is a position in `entrants`.
-pub fn play_season(entrants: [Entrant], seed: Int, storms: Int, followed: Int? = none) -> Season {
+pub fn play_season(
+  entrants: [Entrant],
+  seed: Int,
+  storms: Int,
+  viewer: Viewing = Viewing {},
+) -> Season {
   require entrants.size >= 1 and storms >= 1
   claim is_ranked(result.league)
 
@@ -178,13 +187,17 @@ pub fn play_season(entrants: [Entrant], seed: Int, storms: Int, followed: Int? =
   }
 
   var league = entrants.map(entrant => Standing { entrant }), shortlist = Shortlist {}
-  var matches = List<Performance>()
+  var matches = List<Performance>(), replay: Report? = none
   for_each_fixture(seed, storms, entrants.size, (conditions, lineup) => {
     game = play.play(conditions, lineup.map(entrant => entrants[entrant]))
     report = Report(shortlist.counts.size + 1, game)
     for garden, entrant in lineup {
       league[entrant].record(report, garden)
-      if entrant == followed { matches.push(Performance(report.game, garden)) }
+      if entrant == viewer.followed { matches.push(Performance(report.game, garden)) }
+    }
+
+    if viewer.watched is some(choice) and choice.prefers(report.number, replay?.number, matches) {
+      replay = report
     }
 
     shortlist.offer(report)
@@ -197,6 +210,7 @@ pub fn play_season(entrants: [Entrant], seed: Int, storms: Int, followed: Int? =
     matches: shortlist.counts.size,
     league,
     highlight,
-    form: followed.map(at => Form { entrant: entrants[at], matches }),
+    replay,
+    form: viewer.followed.map(at => Form { entrant: entrants[at], matches }),
   }
 }

@@ -131,7 +131,7 @@ test "a form has every match, agrees with the league, and shares its matches out
   (seed, followed) = (each(0..4), each(0..6))
   repetitive = "Rep: run when drops 5 or runners 2 and clouds 9 or drops 5"
   entrants = helpers.mixed_players() + [habits.parse_entrant(repetitive)]
-  played = play_season(entrants, seed, 2, followed)
+  played = play_season(entrants, seed, 2, Viewing { followed })
   theirs = played.form else panic("someone is followed")
   row = played.league.first_where(row => row.entrant == entrants[followed]) else panic("they play")
   expect theirs.entrant == row.entrant and theirs.matches.size == played.matches
@@ -141,4 +141,42 @@ test "a form has every match, agrees with the league, and shares its matches out
   var shares = theirs.sat_out()
   for part in 0..row.entrant.habit.run.groups.size { shares.append(theirs.sent_by(part)) }
   expect shares.size == played.matches and theirs.matches.all(each => shares.has(each))
+}
+
+test "following and watching change no match and no league row" {
+  (seed, followed) = (each(0..3), each(0..5))
+  watched: viewing.Choice = each(:best, :worst, :number(1), :number(7), :number(10))
+  entrants = helpers.mixed_players()
+  var games = List<Match>()
+  for_each_fixture(seed, 2, 5, (conditions, lineup) => {
+    games.push(play.play(conditions, lineup.map(entrant => entrants[entrant])))
+  })
+
+  played = play_season(entrants, seed, 2, Viewing { followed, watched })
+  expect Season { ..played, replay: none, form: none } == play_season(entrants, seed, 2)
+  number = played.featured().number
+  expect played.replay == Report(number, games[number - 1])
+  if watched is :number(wanted) { expect number == wanted }
+  expect played.form?.matches == games.map(game => {
+    Performance(game, game.players.find(entrants[followed]) else panic("everyone plays"))
+  })
+}
+
+test "the best and the worst match are the earliest that no other beats" {
+  // One keeps the same points in many matches, and the other never keeps any.
+  entrants = helpers.players_with([
+    "run when seconds 1",
+    "run when seconds 999",
+    "run when drops 2",
+    "run when runners 2",
+  ])
+
+  (seed, followed) = (each(0..6), each(0..4))
+  best = play_season(entrants, seed, 3, Viewing { followed, watched: :best })
+  worst = play_season(entrants, seed, 3, Viewing { followed, watched: :worst })
+  rows = best.form?.matches else panic("someone is followed")
+  merits = rows.map(row => (-row.place, not row.is_shared, row.points.kept))
+  woes = rows.map(row => (row.points.rain + row.points.pool, -row.points.kept))
+  expect best.featured().number - 1 == merits.find_where(one => merits.all(other => other <= one))
+  expect worst.featured().number - 1 == woes.find_where(one => woes.all(other => other <= one))
 }

@@ -297,11 +297,18 @@ def check(*arguments):
     assert f"The verdict: {verdict}" in captions
     totals = [sum(each) for each in points]
     ahead = [name for name, total in zip(names, totals) if total == max(totals)]
-    winners = [f"Full time! {ahead[0]} wins it with {max(totals)} points."] if len(ahead) == 1 else []
-    assert winners == [caption for caption in captions if caption.startswith("Full time! ")]
+    full_time = f"Full time! {ahead[0]} wins it with {max(totals)} points."
+    if len(ahead) > 1:
+        full_time = "Full time, and it's a dead heat!" if max(totals) else "Full time, and it's a washout!"
+    assert [full_time] == [caption for caption in captions if caption.startswith("Full time")]
 
     standings = [[text.text for text in row.iter(SVG + "text")] for row in screen.visible("standing", 0.999)]
     assert [row[:2] + row[3:] + row[2:3] for row in standings] == league
+
+    heading, headline = sections[2].split(": ")
+    assert heading == ("REPLAY" if "--watch" in arguments else "HIGHLIGHT")
+    assert headline in [text.text for text in screen.root.iter(SVG + "text") if screen.shows(text, 0)]
+    return headline, full_time
 
 
 for seed in range(1, 9):
@@ -309,3 +316,10 @@ for seed in range(1, 9):
 check("--storms", "1", "-e", "<Zoë> & 'Co': run carefully when drops 3", "-e", "Rip: run when seconds 999")
 check("--seed", "2", "--storms", "1", "-e", "Len: bluff when runners 1, run when clouds 9")
 check("--storms", "1", *(f"--enter=Twin {n}: run when runners {1 + n % 3}" for n in range(33)))
+
+# Any match can be watched, however dull.
+for number in range(2, 8):
+    assert check("--storms", "1", "--watch", str(number))[0].startswith(f"Match {number} of 7,")
+assert "with 0 lead changes" in check("--storms", "1", "--watch", "1")[0]
+assert "dead heat" in check("--seed", "5", "--storms", "2", "--watch", "13")[1]
+assert "washout" in check("--seed", "275", "--storms", "17", "--watch", "116")[1]

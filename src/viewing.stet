@@ -1,0 +1,59 @@
+// Whom the user follows, and which match they watch.
+import ./form { Performance }
+import ./habits { Entrant }
+import ./regulars
+
+pub type Choice = number(Int) | best | worst
+
+pub data Viewing {
+  followed: Int? = none,    // a position in the field
+  watched: Choice? = none,  // in place of the highlight
+}
+
+// What's wrong with the options, in words for whoever typed them.
+pub data BadViewing { problem: Text }
+
+pub fn parse(follow: Str?, watch: Str?, field: [Entrant], storms: Int) -> Viewing {
+  var viewing = Viewing {}
+  if follow is some(name) {
+    viewing.followed = regulars.find(field, name) else fail BadViewing {
+      problem: "can't follow '{name}': nobody of that name lives on the terrace",
+    }
+  }
+
+  which = watch else return viewing
+  viewing.watched = parse_choice(which, i128(storms) * field.size)
+  if viewing.watched is some(:best | :worst) and viewing.followed is none {
+    fail BadViewing { problem: "--watch {which} needs --follow, to say whose {which} match" }
+  }
+
+  viewing
+}
+
+fn parse_choice(which: Str, match_count: i128) -> Choice {
+  if which == "best" { return :best }
+  if which == "worst" { return :worst }
+  if which.to_int() is some(number) and 1 <= number <= match_count { return :number(number) }
+  fail BadViewing {
+    problem: "can't watch '{which}': there are {match_count} matches, so choose a number from 1 to "
+      + "{match_count}, best or worst",
+  }
+}
+
+fn is_better(one: Performance, other: Performance) -> Bool {
+  (one.place, one.is_shared, -one.points.kept) < (other.place, other.is_shared, -other.points.kept)
+}
+
+fn is_worse(one: Performance, other: Performance) -> Bool {
+  (-one.points.lost(), one.points.kept) < (-other.points.lost(), other.points.kept)
+}
+
+// Whether the match numbered `latest` displaces the one that's been chosen so far. `form` has the
+// followed neighbour's matches up to that one.
+pub fn Choice.prefers(self, latest: Int, chosen: Int?, form: [Performance]) -> Bool {
+  match self {
+    :number(wanted) => latest == wanted
+    :best => chosen is not some(held) or is_better(form[latest - 1], form[held - 1])
+    :worst => chosen is not some(held) or is_worse(form[latest - 1], form[held - 1])
+  }
+}
