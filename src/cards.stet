@@ -2,6 +2,7 @@
 import markup
 import ./camera { stage_height }
 import ./figures
+import ./ground { Spot }
 import ./lettering { fitted }
 import ./results
 import ./scenery { prop }
@@ -31,12 +32,16 @@ fn league_row(played: Season, row: Standing, height: Int) -> Html {
   garden = played.featured().game.players.find(row.entrant) else panic("everyone plays every match")
   position = played.position(row)
   (ink, paper) = if position == 1 { ("#ffd43b", "#4a4020") } else { ("#fff", "#202b47") }
+  is_followed = garden == played.followed_garden()
+  star: Html = if is_followed { prop("star", Spot { x: 129, y: 1 }) } else { "" }
+  indent = if is_followed { 30 } else { 0 }
+  name = fitted(row.entrant.name, 118 + indent, 7, 21, 180 - indent)
   """
     <g class='standing' fill='{ink}'>
     <rect x='10' y='{2 - height / 2}' width='{block_width - 10}' height='{height - 4}' rx='6' fill='{paper}'/>
     <circle cx='82' r='{height / 2 - 4}' fill='{scenery.colour(garden)}'/>
     <g transform='translate(82 1) scale({F64(height) / 42.0})'>{figures.head(row.entrant.habit)}</g>
-    <g font-weight='bold'>{fitted("{position}", 22, 7, 20, 34)}{fitted(row.entrant.name, 118, 7, 21, 180)}</g>
+    <g font-weight='bold'>{fitted("{position}", 22, 7, 20, 34)}{star}{name}</g>
     <g fill='#b9c6e4'>{fitted(row.entrant.habit.text(), 310, 6, 15, 290)}</g>
     <g text-anchor='end'>{cells(results.league_counts(row), 20)}</g></g>
     """

@@ -169,6 +169,20 @@ fn pigeon(game: Match, reel: Film, garden: Int) -> Html {
   "{bird}{falling_drop(game, reel, garden, lands, "#fff")}"
 }
 
+// They stand on their star, and it goes up over their window once they're indoors.
+pub fn star(game: Match, reel: Film, garden: Int) -> Html {
+  underfoot: Html = "<g transform='translate(0 3) scale(2.6 1.8)'>{prop("star")}</g>"
+  outdoors = reel.placed(:glide, underfoot, now => game.frames[now][garden].spot)
+  indoors: Html = """
+    <g transform='translate({game.conditions.gardens[garden].left + 123} -104) scale(1.6)'>{prop("star")}</g>
+    """
+
+  Html.join([
+    reel.shown(outdoors, now => game.frames[now][garden].activity != :indoors),
+    reel.shown(indoors, now => game.frames[now][garden].activity == :indoors),
+  ])
+}
+
 pub fn owner(game: Match, reel: Film, garden: Int) -> Html {
   drops = game.conditions.storm.exposures[garden].drops
   Html.join([

@@ -54,6 +54,9 @@
 <g id="tick"><circle r="6" fill="#22b35b"/><path d="M-3 0l2 3 4-6" fill="none" stroke="#fff" stroke-width="1.8"/></g>
 <path id="crown" d="M-13 0l-3-18 9 8 7-12 7 12 9-8-3 18z" fill="#ffd43b"/>
 
+<!-- The star marks the neighbour who's followed. Its middle is at 0 0. -->
+<path id="star" d="M0-13l3.5 8.1 8.9.9-6.7 5.9 1.9 8.6L0 6l-7.6 4.5 1.9-8.6-6.7-5.9 8.9-.9z" fill="#ffd43b" stroke="#3d2c00" stroke-width="1.1" stroke-linejoin="round"/>
+
 <path id="ring" d="M14-82C-30-92-52-58-47-26S-10 20 18 12 52-28 44-54 4-92-22-76"/>
 
 <!-- The cup is a gold laundry basket, standing on y = 0. -->

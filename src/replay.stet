@@ -67,7 +67,7 @@ fn overlays(played: Season, programme: Programme) -> Overlays {
   all
 }
 
-fn stage(game: Match, programme: Programme, markings: [Html]) -> Html {
+fn stage(game: Match, followed: Int?, programme: Programme, markings: [Html]) -> Html {
   reel = programme.reel
   var gardens = List<Html>()
   for garden in 0..game.players.size {
@@ -76,10 +76,12 @@ fn stage(game: Match, programme: Programme, markings: [Html]) -> Html {
     gardens.push(figures.owner(game, reel, garden))
   }
 
+  // The star goes under the gardens, so that it can't hide any washing.
+  star: Html = if followed is some(garden) { figures.star(game, reel, garden) } else { "" }
   scene: Html = """
     <g transform='translate(0 {scenery.sky_height})'>
     {scenery.backdrop(game)}
-    {gardens}
+    {star}{gardens}
     {scenery.weather_over(game, reel)}
     {Html.join(markings)}
     </g>
@@ -90,6 +92,7 @@ fn stage(game: Match, programme: Programme, markings: [Html]) -> Html {
 
 pub fn svg(played: Season) -> Text {
   game = played.featured().game
+  followed = played.followed_garden()
   programme = director.direct(played)
   reel = programme.reel
   (width, height) = (scenery.width(game), caption_top + caption_height)
@@ -101,9 +104,9 @@ pub fn svg(played: Season) -> Text {
     <title>The Back Garden Laundry Cup. {results.headline(played)}</title>
     <defs>{props}</defs>
     <clipPath id='stage'><rect width='{width}' height='{stage_height}'/></clipPath>
-    <g clip-path='url(#stage)'>{stage(game, programme, graphics.on_ground)}</g>
+    <g clip-path='url(#stage)'>{stage(game, followed, programme, graphics.on_ground)}</g>
     <rect y='{stage_height}' width='{width}' height='{height - stage_height}' fill='#101728'/>
-    <g transform='translate(0 {stage_height})'>{scoreboard.panels(game, reel)}</g>
+    <g transform='translate(0 {stage_height})'>{scoreboard.panels(game, reel, followed)}</g>
     <g transform='translate(0 {caption_top})'>{captions}</g>
     <g transform='translate({width - 12} 12)'>{scoreboard.clock(played.featured(), reel)}</g>
     {graphics.on_screen}

@@ -79,7 +79,7 @@ fn tally(game: Match, reel: Film, garden: Int) -> Html {
   Html.join(parts)
 }
 
-pub fn panels(game: Match, reel: Film) -> Html {
+pub fn panels(game: Match, reel: Film, followed: Int?) -> Html {
   leaders = List.filled_by(game.frames.size, now => game.leader(now))
   var parts = List<Html>()
   for garden, player in game.players {
@@ -89,6 +89,7 @@ pub fn panels(game: Match, reel: Film) -> Html {
         stroke='#ffd43b' stroke-width='3'/>{prop("crown", Spot { x: 148, y: 70 })}
       """
 
+    star: Html = if garden == followed { prop("star", Spot { x: 30, y: 61 }) } else { "" }
     parts.push("""
       <g transform='translate({garden * ground.garden_width} 0)' fill='#fff' text-anchor='middle'>
       <rect x='4' y='4' width='172' height='{height - 6}' rx='6' fill='#202b47'/>
@@ -96,7 +97,7 @@ pub fn panels(game: Match, reel: Film) -> Html {
       <g class='g{garden}-name' font-weight='bold'>{fitted(player.name, 90, 22, 16, 160)}</g>
       <g fill='#b9c6e4'>{fitted(player.habit.text(), 90, 42, 12, 172)}</g>
       <g class='g{garden}-score' transform='translate(112 71)'>{score}</g>
-      {tally(game, reel, garden)}{reel.shown(leading, now => leaders[now] == garden)}</g>
+      {star}{tally(game, reel, garden)}{reel.shown(leading, now => leaders[now] == garden)}</g>
       """)
   }
 

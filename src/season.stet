@@ -152,6 +152,9 @@ pub data Season {
 // The match that's printed and filmed.
 pub fn Season.featured(self) -> read Report { @replay else @highlight }
 
+// Where the followed neighbour is in the featured match.
+pub fn Season.followed_garden(self) -> Int? { (try @form).matches[@featured().number - 1].garden }
+
 // Those who are level on points and wins share a position.
 pub fn Season.position(self, row: Standing) -> Int {
   1 + @league.count(other => (other.points, other.won) > (row.points, row.won))

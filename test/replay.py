@@ -237,6 +237,35 @@ def check_witnesses(screen, names, culprit, follower_count):
         running.add(witness)
 
 
+def check_stars(screen, followed, name):
+    """One star marks them on the terrace, one on the scoreboard and one in the league."""
+    stars = screen.root.findall(f".//{SVG}use[@href='#star']")
+    if followed is None:
+        assert not stars
+        return
+
+    def stars_in(group):
+        return [star for star in stars if group in screen.lineage(star)]
+
+    panels = [screen.parents[screen.marked[mark][0]] for mark in screen.marked if re.fullmatch(r"g\d+-score", mark or "")]
+    assert [len(stars_in(panel)) for panel in panels] == [garden == followed for garden in range(len(panels))]
+    rows = [row for row in screen.marked["standing"] for _ in stars_in(row)]
+    assert [row.findall(f".//{SVG}text")[1].text for row in rows] == [name]
+
+    # On the terrace, it's painted before any washing is, and goes wherever they do.
+    painted = list(screen.ground.iter())
+    first_washing = next(at for at, each in enumerate(painted) if re.match(r"g\d+-\d-", each.get("class", "")))
+    on_terrace = stars_in(screen.ground)
+    assert all(painted.index(star) < first_washing for star in on_terrace)
+    mugs = [each for each in painted if each.get("href") == "#mug" and screen.garden_under(each, 0) == followed]
+    for time in screen.ticks():
+        (star,) = (each for each in on_terrace if screen.shows(each, time))
+        assert screen.garden_under(star, time) == followed
+        is_indoors = any(screen.shows(mug, time) for mug in mugs)
+        if not is_indoors:
+            assert math.dist(screen.where(star, time, screen.ground), screen.feet(followed, time)) < 4
+
+
 def check(*arguments):
     command = [os.environ["PROGRAM"], "-o", "cup.svg", *arguments]
     printed = subprocess.run(command, check=True, capture_output=True, encoding="utf-8").stdout
@@ -305,6 +334,10 @@ def check(*arguments):
     standings = [[text.text for text in row.iter(SVG + "text")] for row in screen.visible("standing", 0.999)]
     assert [row[:2] + row[3:] + row[2:3] for row in standings] == league
 
+    name = sections[5].removeprefix("FORM: ") if "--follow" in arguments else None
+    followed = names.index(name) if name else None
+    check_stars(screen, followed, name)
+
     heading, headline = sections[2].split(": ")
     assert heading == ("REPLAY" if "--watch" in arguments else "HIGHLIGHT")
     assert headline in [text.text for text in screen.root.iter(SVG + "text") if screen.shows(text, 0)]
@@ -319,7 +352,11 @@ check("--storms", "1", *(f"--enter=Twin {n}: run when runners {1 + n % 3}" for n
 
 # Any match can be watched, however dull.
 for number in range(2, 8):
-    assert check("--storms", "1", "--watch", str(number))[0].startswith(f"Match {number} of 7,")
+    assert check("--storms", "1", "--watch", str(number), "--follow", "sly sid")[0].startswith(f"Match {number} of 7,")
 assert "with 0 lead changes" in check("--storms", "1", "--watch", "1")[0]
-assert "dead heat" in check("--seed", "5", "--storms", "2", "--watch", "13")[1]
-assert "washout" in check("--seed", "275", "--storms", "17", "--watch", "116")[1]
+assert "dead heat" in check("--seed", "5", "--storms", "2", "--watch", "13", "--follow", "Auntie Pru")[1]
+assert "washout" in check("--seed", "275", "--storms", "17", "--watch", "116", "--follow", "The Major")[1]
+
+# A followed neighbour is marked in the highlight too, and whether or not they ever run.
+check("--storms", "2", "-e", "Gran: run when clouds 7 and runners 1 or drops 1", "--follow", "gran")
+check("--storms", "1", "-e", "<Rip>: bluff when seconds 3, run when drops 14", "--follow", "<rip>", "--watch", "worst")
