@@ -1,6 +1,9 @@
 // What the pundits say. Peg calls the action, and Les has opinions.
 import ./film { Film, Span }
+import ./habits
+import ./ledger
 import ./play { Match, Outing }
+import ./results
 import ./season { Report, Season }
 import ./washing
 
@@ -191,6 +194,21 @@ pub fn full_time(game: Match) -> Text {
   } else {
     "Full time, and it's a dead heat!"
   }
+}
+
+pub fn kept_and_lost(game: Match, garden: Int) -> Text {
+  points = ledger.of_garden(game, garden)
+  "{game.players[garden].name} kept {points.kept.with_commas()} points, and lost "
+    + "{points.rain.with_commas()} to the rain and {points.pool.with_commas()} to the pool."
+}
+
+pub fn why_they_ran(game: Match, garden: Int) -> Text {
+  player = game.players[garden]
+  run = game.real_run(garden)
+    else return "{player.name} never ran, Peg. Still waiting for '{player.habit.run.text()}'."
+
+  "{player.name} {motive(game, run)}, and ran at {results.clock_text(run.moment)} "
+    + "on '{habits.group_text(run.decision.reason)}'."
 }
 
 pub fn sign_off(played: Season) -> Text {

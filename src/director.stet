@@ -50,6 +50,11 @@ fn Programme.close_in(edit self, game: Match, gardens: [Int], from: Int, to: Int
   @camera.move(@reel.length, camera.framing(spots, scenery.width(game)))
 }
 
+// The first and last moments of a slow-motion look at someone setting off.
+fn around(game: Match, outing: Outing) -> (Int, Int) {
+  (max(outing.moment - 5, 0), min(outing.moment + 7, game.whistle()))
+}
+
 fn is_in_play(player: Neighbour) -> Bool {
   player.items.any(item => item.place != :indoors and not item.is_wet)
 }
@@ -74,11 +79,30 @@ fn Programme.show_match(edit self, report: Report) {
   @cue(full_time, :badge("FULL TIME"))
 }
 
+// These captions have shots of their own, so that no other news can crowd them out.
+fn Programme.show_followed(edit self, game: Match, garden: Int) {
+  reckoning = @reel.hold(game.whistle(), 4000)
+  @say(reckoning, :peg, commentary.kept_and_lost(game, garden))
+  @cue(reckoning, :badge("FULL TIME"))
+
+  start = @reel.length
+  if game.real_run(garden) is some(run) {
+    (from, to) = around(game, run)
+    _ = @reel.roll(from, to, slow_pace)
+    _ = @reel.hold(to, 1000)
+    @cue(@since(start), :badge("ACTION REPLAY"))
+  } else {
+    @cue(@reel.hold(game.whistle(), 4000), :badge("FULL TIME"))
+  }
+
+  @say(@since(start), :les, commentary.why_they_ran(game, garden))
+}
+
 fn Programme.show_inquiry(edit self, report: Report, stampede: Stampede) {
   game = report.game
   culprit = stampede.start
   name = game.players[culprit.garden].name
-  (from, to) = (max(culprit.moment - 5, 0), min(culprit.moment + 7, game.whistle()))
+  (from, to) = around(game, culprit)
   start = @reel.length
 
   @close_in(game, [culprit.garden], from, to)
@@ -121,6 +145,7 @@ pub fn direct(played: Season) -> Programme {
   )
 
   programme.show_match(report)
+  if played.followed_garden() is some(garden) { programme.show_followed(report.game, garden) }
   if report.stampede is some(stampede) { programme.show_inquiry(report, stampede) }
 
   closing = programme.reel.hold(report.game.whistle(), 12_000)

@@ -1,3 +1,5 @@
+import ./form
+import ./habits
 import ./helpers
 
 fn direct_match(report: Report) -> Programme {
@@ -27,4 +29,32 @@ test "an outing at any time from the first second to the whistle can be replayed
   players = helpers.players_with(["run when seconds {seconds}", "run when runners 1"])
   programme = direct_match(Report(1, play.play(conditions, players)))
   expect programme.cues.all(cue => 0 <= cue.span.start < cue.span.end <= programme.reel.length)
+}
+
+test "whenever the followed neighbour runs, or if they don't, there's time to read why and the cost" {
+  conditions = helpers.conditions_for(1, 6)
+  seconds = each(1..=conditions.storm.whistle / 10 + 1)
+  theirs = habits.parse_entrant("Gran: bluff when seconds 2, run when seconds {seconds}")
+  game = play.play(conditions, helpers.mixed_players() + [theirs])
+  programme = direct(Season {
+    storms: 1,
+    matches: 1,
+    league: game.players.map(entrant => season.Standing { entrant }),
+    highlight: Report(1, game),
+    form: form.Form { entrant: theirs, matches: [form.Performance(game, 5)] },
+  })
+
+  why = if seconds * 10 <= game.whistle() {
+    "Gran went by the clock, and ran at {seconds}.0 on 'seconds {seconds}'."
+  } else {
+    "Gran never ran, Peg. Still waiting for 'seconds {seconds}'."
+  }
+
+  for words in [why, "Gran kept {game.scores(game.whistle())[5].with_commas()} points"] {
+    span = try programme.captions.first_where(caption => caption.words.starts_with(words))?.span
+    expect span.end - span.start >= 2500
+    expect programme.captions.count(
+      each => each.span.start < span.end and span.start < each.span.end
+    ) == 1
+  }
 }

@@ -266,6 +266,30 @@ def check_stars(screen, followed, name):
             assert math.dist(screen.where(star, time, screen.ground), screen.feet(followed, time)) < 4
 
 
+def check_form(screen, garden, name, row, totals, lost, captions):
+    """The filmed match's row of the form, and the captions about it, say what's on screen."""
+    mine = totals[garden]
+    place = "=" * (totals.count(mine) > 1) + str(1 + sum(total > mine for total in totals))
+    kept, rain, pool = (f"{count:,}" for count in (mine, lost["rain"], lost["pool"]))
+    assert row[1:6] == [str(garden + 1), place, kept, rain, pool]
+    assert f"{name} kept {kept} points, and lost {rain} to the rain and {pool} to the pool." in captions
+
+    figure = screen.parents[screen.marked[f"g{garden}-feet"][0]]
+    alarms = figure.findall(".//*[@href='#alarm']")
+    alarmed = [time for time in screen.ticks() if any(screen.shows(each, time) for each in alarms)]
+    if not alarmed:
+        assert row[6:] == ["-", "never", "-"]
+        assert any(caption.startswith(f"{name} never ran") for caption in captions)
+        return
+
+    assert row[6] == str(screen.number("clock", alarmed[0]) / 10)
+    (why,) = {screen.caption(time) for time in alarmed if ", and ran at " in screen.caption(time)}
+    assert why.startswith(f"{name} ") and why.endswith(f", and ran at {row[6]} on '{row[7]}'.")
+    saw = [] if row[8] == "-" else row[8].split(", ")
+    assert why.startswith(f"{name} saw ") == bool(saw)
+    assert (" and ".join(saw) if len(saw) < 3 else f"{len(saw)} neighbours") in why
+
+
 def check(*arguments):
     command = [os.environ["PROGRAM"], "-o", "cup.svg", *arguments]
     printed = subprocess.run(command, check=True, capture_output=True, encoding="utf-8").stdout
@@ -275,6 +299,7 @@ def check(*arguments):
     gardens, pegs = range(len(rows)), range(6)
 
     points = [[0 for _ in pegs] for _ in gardens]
+    lost = [{"rain": 0, "pool": 0} for _ in gardens]
     seen, leaders, circled = [], [], set()
     for time in screen.ticks():
         moment = screen.number("clock", time)
@@ -290,6 +315,7 @@ def check(*arguments):
         for garden in gardens:
             for peg, (place, is_wet) in enumerate(items[garden]):
                 if is_wet:
+                    lost[garden]["pool" if place == "pool" else "rain"] += points[garden][peg]
                     points[garden][peg] = 0
                 elif place == "line" and moment > 0:
                     points[garden][peg] += RATES[screen.kind(garden, peg)]
@@ -337,6 +363,9 @@ def check(*arguments):
     name = sections[5].removeprefix("FORM: ") if "--follow" in arguments else None
     followed = names.index(name) if name else None
     check_stars(screen, followed, name)
+    if name:
+        form_row = table(sections[6])[int(sections[2].split()[2]) - 1]
+        check_form(screen, followed, name, form_row, totals, lost[followed], captions)
 
     heading, headline = sections[2].split(": ")
     assert heading == ("REPLAY" if "--watch" in arguments else "HIGHLIGHT")
