@@ -29,6 +29,16 @@ fn sighting(game: Match, outing: Outing) -> Str {
   if laden == runners.size { "taking the washing in" } else { "on the move" }
 }
 
+// Of several triggers, the runners are the most newsworthy, then a drop, and the time the least.
+pub fn is_cloud_blamed(outing: Outing) -> Bool {
+  decision = outing.decision
+  senses = decision.reason.map(trigger => trigger.sense)
+  not decision.is_bluff
+    and decision.followed.is_empty()
+    and senses.has(:clouds)
+    and not senses.has(:drops)
+}
+
 // Says why someone set off, as in "felt a drop".
 pub fn motive(game: Match, outing: Outing) -> Text {
   decision = outing.decision
@@ -40,14 +50,13 @@ pub fn motive(game: Match, outing: Outing) -> Text {
     else => return "saw {decision.followed.size} neighbours {sighting(game, outing)}"
   }
 
-  // Of several triggers, a drop is the most newsworthy, and the time the least.
-  senses = decision.reason.map(trigger => trigger.sense)
-  if senses.has(:drops) {
+  if is_cloud_blamed(outing) { return "didn't like the look of that cloud" }
+  if decision.reason.any(trigger => trigger.sense == :drops) {
     is_pigeon = game.conditions.storm.exposures[outing.garden].pigeon == outing.moment
     return if is_pigeon { "mistook a pigeon's offering for rain" } else { "felt a drop" }
   }
 
-  if senses.has(:clouds) { "didn't like the look of that cloud" } else { "went by the clock" }
+  "went by the clock"
 }
 
 // The wordings take turns, so that a joke isn't told twice running.

@@ -13,6 +13,7 @@ import xml.etree.ElementTree as ET
 SVG = "{http://www.w3.org/2000/svg}"
 RATES = {"sheet": 3, "shirt": 2, "pants": 1, "sock": 1}
 GARDEN_WIDTH = 180
+GARDEN_DEPTH = 280
 WET_COLOUR = "#4a6f9e"
 
 
@@ -167,6 +168,28 @@ def check_slow_motion(screen, culprit, name):
     bubbles = [use for use in figure.iter(SVG + "use") if use.get("href") in ("#alarm", "#whistling")]
     bubbles = [each for each in bubbles if not screen.shows(each, times[0])]
     assert any(screen.shows(each, time) for each in bubbles for time in times)
+
+
+def check_clouds(screen, names):
+    """While a cloud is blamed, the sky is in shot, and a cloud is seen over whoever blamed it."""
+    stage = screen.root.find(".//*[@id='stage']/*")
+    clouds = [group for group in screen.ground.iter(SVG + "g") if group.get("fill", "").startswith("rgb(")]
+
+    def is_seen_over(puff, garden, time):
+        x, y = screen.where(puff, time, screen.ground)
+        return abs(x + float(puff.get("cx")) - screen.feet(garden, time)[0]) < float(puff.get("r"))
+
+    for caption in screen.marked["caption"]:
+        words = "".join(caption.itertext())
+        if "that cloud" not in words:
+            continue
+        times = [step / 1000 for step in range(1000) if screen.shows(caption, step / 1000)]
+        for time in times:
+            left, top = screen.where(screen.ground, time)
+            assert (left, top) == (0, float(stage.get("height")) - GARDEN_DEPTH), "the sky is out of shot"
+        if words.startswith("Watch this"):
+            (garden,) = (at for at, name in enumerate(names) if f"Peg. {name} didn't" in words)
+            assert any(is_seen_over(puff, garden, time) for time in times for cloud in clouds for puff in cloud)
 
 
 def is_behind_sheet(screen, eye, other, time):
@@ -346,6 +369,7 @@ def check(*arguments):
     followers = re.search(r"and (\d+) neighbours? followed", verdict)
     check_ring(screen, culprit)
     check_slow_motion(screen, culprit, names[culprit])
+    check_clouds(screen, names)
     check_witnesses(screen, names, culprit, int(followers[1]) if followers else 0)
 
     captions = {screen.caption(step / 200) for step in range(200)}
