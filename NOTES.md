@@ -55,8 +55,9 @@ None. The owner has settled the earlier five, which now head the other rules.
   goes by the most points lost, and then the fewest kept. The earliest match takes any tie that's left.
 - A followed neighbour's star never hides washing. After full time, one caption says why they ran or
   that they didn't, and another what they kept and lost.
-- In an inquiry, a sight line is never drawn across a hanging sheet, and a cloud that gets the blame
-  is in shot.
+- An inquiry's freeze frames are drawn from above, with the lawn shaded wherever a sheet hid it from
+  the witness, so a sight line is seen to go through its gap. When a cloud gets the blame, the camera
+  stays wide enough to show it.
 - The SVG replaces any file of the same name. A wrong option or entry exits with 2, and output that
   can't be written with 1.
 - If the SVG goes to standard output, as with `-o /dev/stdout`, the results go to standard error.

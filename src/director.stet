@@ -23,8 +23,8 @@ pub type Graphic =
   | title
   | league_table
   | badge(Text)
-  | ring(Int)  // round this garden's owner
-  | sight_lines(Outing)
+  | ring(Int)            // round this garden's owner
+  | sight_lines(Outing)  // seen from overhead
   | stamp(Text)
 
 pub data Cue { span: Span, graphic: Graphic }

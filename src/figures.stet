@@ -8,7 +8,7 @@ import ./neighbour { Neighbour }
 import ./play { Match }
 import ./scenery { prop }
 
-const head_height = 50
+pub const head_height = 50
 
 type Headgear = shades | binoculars | bald | bowler | frizz | curlers | headscarf
 
@@ -28,7 +28,7 @@ fn headgear(habit: Habit) -> Headgear {
 pub fn head(habit: Habit) -> Html { "<use href='#face'/><use href='#{headgear(habit)}'/>" }
 
 // Someone in a deckchair leans back.
-pub fn head_spot(player: Neighbour) -> Spot {
+fn head_spot(player: Neighbour) -> Spot {
   (back, down) = if player.activity == :sitting { (12, 5) } else { (0, 0) }
   Spot { x: player.spot.x + back, y: player.spot.y - head_height + down }
 }

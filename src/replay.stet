@@ -7,6 +7,7 @@ import ./director { Programme }
 import ./figures
 import ./laundry
 import ./lettering
+import ./overhead
 import ./play { Match }
 import ./results
 import ./scenery
@@ -46,13 +47,16 @@ data Overlays { on_ground: List<Html> = [], on_screen: List<Html> = [] }
 fn overlays(played: Season, programme: Programme) -> Overlays {
   (game, reel) = (played.featured().game, programme.reel)
   middle = scenery.width(game) / 2
-  var all = Overlays {}
+  var all = Overlays {}, plans = List<Html>()
   for cue in programme.cues {
     match cue.graphic {
       :ring(garden) =>
         all.on_ground.push(reel.during(cue.span, telestrator.ring(game, reel, garden)))
       :sight_lines(follower) => {
-        all.on_ground.push(reel.during(cue.span, telestrator.sight_lines(game, follower)))
+        culprit = played.featured().stampede.map(stampede => stampede.start.garden)
+        plan = overhead.plan(game, follower, culprit, played.followed_garden())
+        plans.push(reel.during(cue.span, plan))
+        all.on_screen.push(reel.during(cue.span, overhead.key()))
       }
       :title => all.on_screen.push(reel.during(cue.span, cards.title(played)))
       :league_table => all.on_screen.push(reel.during(cue.span, cards.league_table(played)))
@@ -64,6 +68,8 @@ fn overlays(played: Season, programme: Programme) -> Overlays {
     }
   }
 
+  // A plan covers the full-sized ring too, which could hide a gap.
+  all.on_ground.append(plans)
   all
 }
 

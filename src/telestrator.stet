@@ -1,37 +1,38 @@
 // What the pundits draw on the picture during the inquiry.
 import markup
-import ./figures
 import ./film { Film }
-import ./play { Match, Outing }
+import ./ground { Spot }
+import ./play { Match }
+
+const scribble: Html = """
+  <g fill='none' stroke-linecap='round'>
+  <use href='#ring' stroke='#fff' stroke-width='8'/><use href='#ring' stroke='#f01f1f' stroke-width='4.5'/></g>
+  """
 
 // A hand-drawn ring that stays on one neighbour.
 pub fn ring(game: Match, reel: Film, garden: Int) -> Html {
-  scribble: Html = """
-    <g class='g{garden}-ring' fill='none' stroke-linecap='round'>
-    <use href='#ring' stroke='#fff' stroke-width='8'/><use href='#ring' stroke='#f01f1f' stroke-width='4.5'/></g>
-    """
-
-  reel.placed(:glide, scribble, now => game.frames[now][garden].spot)
+  marked: Html = "<g class='g{garden}-ring'>{scribble}</g>"
+  reel.placed(:glide, marked, now => game.frames[now][garden].spot)
 }
 
-// A dashed line from a follower's eyes to each runner, as they stood when the follower looked.
-pub fn sight_lines(game: Match, follower: Outing) -> Html {
-  frame = game.frames[follower.moment - 1]
-  eye = figures.head_spot(frame[follower.garden])
+// The same ring, round a head at 0 0.
+pub fn small_ring() -> Html { "<g transform='scale(.45) translate(0 35)'>{scribble}</g>" }
+
+// A dashed line from a witness to each runner whom they saw.
+pub fn sight_lines(eye: Spot, runners: [Spot]) -> Html {
   var parts = List<Html>()
-  for garden in follower.decision.followed {
-    seen = figures.head_spot(frame[garden])
+  for seen in runners {
     path = "M{eye.x} {eye.y}L{seen.x} {seen.y}"
     parts.push("""
-      <path d='{path}' stroke='#101728' stroke-width='6' stroke-dasharray='10 7'/>
-      <path d='{path}' stroke='#ffe600' stroke-width='3' stroke-dasharray='10 7'/>
+      <path d='{path}' stroke='#101728' stroke-width='2.6'/>
+      <path d='{path}' stroke='#ffe600' stroke-width='1.6' stroke-dasharray='7 3'/>
       <circle cx='{seen.x}' cy='{seen.y}' r='3.5' fill='#ffe600' stroke='#101728'/>
       """)
   }
 
   """
     {parts}
-    <circle cx='{eye.x}' cy='{eye.y}' r='19' fill='none' stroke='#ffe600' stroke-width='3'/>
+    <circle cx='{eye.x}' cy='{eye.y}' r='16' fill='none' stroke='#ffe600' stroke-width='3'/>
     """
 }
 

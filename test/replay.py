@@ -229,25 +229,72 @@ def sets_off_to_bluff(screen, garden, thaw):
     return any(screen.shows(tune, time) for tune in figure.iterfind(".//*[@href='#whistling']"))
 
 
+def corners(path):
+    numbers = [int(each) for each in re.findall(r"-?\d+", path.get("d"))]
+    return list(zip(numbers[::2], numbers[1::2]))
+
+
+def is_inside(spot, outline):
+    middle = [sum(each) / len(outline) for each in zip(*outline)]
+    edges = zip(outline, outline[1:] + outline[:1])
+    return are_apart(outline[::2], *outline[1::2]) and not any(are_apart(edge, spot, middle) for edge in edges)
+
+
+def check_plan(screen, plan, garden_count, culprit, gazes, time):
+    """The overhead plan has everything where the picture had it, and its sight lines go through gaps."""
+    sheets, heads = [], []
+    for garden in range(garden_count):
+        (person,) = screen.visible(f"plan-g{garden}", time)
+        heads.append(screen.where(person, time, plan))
+        assert heads[-1] == screen.feet(garden, time)
+        assert (person.find(".//*[@href='#ring']") is not None) == (garden == culprit)
+        for peg in range(6):
+            place, is_wet = screen.item(garden, peg, time)
+            drawn = {each: screen.visible(f"plan-g{garden}-{peg}-{each}", time) for each in ("line", "arms", "pool")}
+            assert all(len(drawings) == (each == place) for each, drawings in drawn.items())
+            assert all((each.get("fill") == WET_COLOUR) == is_wet for each in drawn.get(place, []))
+            if place == "line" and screen.kind(garden, peg) == "sheet":
+                ends = corners(drawn[place][0][0])[0:3:2]
+                x, y = screen.where(screen.marked[f"g{garden}-{peg}-line"][0], time, screen.ground)
+                assert all(math.dist(end, (x + along, y + 62 - along * 13 / 16)) < 2 for end, along in zip(ends, (-22, 22)))
+                sheets.append(ends)
+
+    def is_blocked(gaze):
+        return any(are_apart(sheet, *gaze) and are_apart(gaze, *sheet) for sheet in sheets)
+
+    stage = screen.root.find(".//*[@id='stage']/*")
+    for gaze in gazes:
+        assert not is_blocked(gaze), "a sight line is drawn through a sheet"
+        for end in gaze:
+            x, y = screen.where(screen.visible(f"plan-g{heads.index(end)}", time)[0], time)
+            assert 0 < x < float(stage.get("width")) and 0 < y < float(stage.get("height"))
+
+    # The lawn is shaded just where a sheet hides it. These spots are on no shadow's edge.
+    shadows = [corners(path) for path in screen.visible("plan-shade", time)[0]]
+    for x in range(0, garden_count * GARDEN_WIDTH, 70):
+        for y in range(0, GARDEN_DEPTH, 45):
+            spot = (x + math.pi, y + math.e)
+            assert any(is_inside(spot, shadow) for shadow in shadows) == is_blocked((gazes[0][0], spot))
+
+
 def check_witnesses(screen, names, culprit, follower_count):
     """Sight lines join the heads of those whom the caption names, and lead back to the culprit."""
-    freezes = {}
+    plans = {}
     for line in screen.root.iterfind(f".//{SVG}path[@stroke='#ffe600']"):
-        freezes.setdefault(screen.parents[line], []).append(line)
-    assert len(freezes) == min(follower_count, 4)
+        plans.setdefault(screen.parents[line], []).append(line)
+    assert len(plans) == min(follower_count, 4)
 
     running = {culprit}
-    for freeze, lines in freezes.items():
+    for plan, lines in plans.items():
+        freeze = screen.parents[plan]
         time = sum(track(freeze)[1][1:3]) / 2
+        assert [each for each in screen.ground if screen.shows(each, time)][-1] is freeze, "the plan isn't on top"
+        gazes = [corners(line) for line in lines]
+        check_plan(screen, plan, len(names), culprit, gazes, time)
 
-        def owner(x, y):
-            gardens = range(len(names))
-            (garden,) = (each for each in gardens if math.dist(screen.feet(each, time), (x, y + 50)) < 14)
-            return garden
-
-        ends = [[int(each) for each in re.findall(r"-?\d+", line.get("d"))] for line in lines]
-        (witness,) = {owner(*each[:2]) for each in ends}
-        seen = [owner(*each[2:]) for each in ends]
+        spots = [screen.feet(garden, time) for garden in range(len(names))]
+        (witness,) = {spots.index(eye) for eye, _ in gazes}
+        seen = [spots.index(runner) for _, runner in gazes]
         who = " and ".join(names[each] for each in seen) if len(seen) < 3 else f"{len(seen)} neighbours"
         deeds = {deed(screen, runner, time) for runner in seen}
         why = f"saw {who} {deeds.pop() if len(deeds) == 1 else 'on the move'}"
@@ -275,10 +322,17 @@ def check_stars(screen, followed, name):
     rows = [row for row in screen.marked["standing"] for _ in stars_in(row)]
     assert [row.findall(f".//{SVG}text")[1].text for row in rows] == [name]
 
+    for plan in screen.marked.get("plan", []):
+        (star,) = stars_in(plan)
+        assert star in plan.find(f"*[@class='plan-g{followed}']").iter()
+        painted = list(plan.iter())
+        assert not any(re.match(r"plan-g\d+-", each.get("class", "")) for each in painted[: painted.index(star)])
+
     # On the terrace, it's painted before any washing is, and goes wherever they do.
     painted = list(screen.ground.iter())
     first_washing = next(at for at, each in enumerate(painted) if re.match(r"g\d+-\d-", each.get("class", "")))
-    on_terrace = stars_in(screen.ground)
+    on_plans = [star for plan in screen.marked.get("plan", []) for star in stars_in(plan)]
+    on_terrace = [star for star in stars_in(screen.ground) if star not in on_plans]
     assert all(painted.index(star) < first_washing for star in on_terrace)
     mugs = [each for each in painted if each.get("href") == "#mug" and screen.garden_under(each, 0) == followed]
     for time in screen.ticks():
