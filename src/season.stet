@@ -140,6 +140,22 @@ fn Shortlist.offer(edit self, take report: Report) {
   if is_better { @best = report }
 }
 
+// Keeps the followed neighbour's matches, and the match that's been chosen to watch so far.
+data Scrapbook { matches: List<Performance> = [], replay: Report? = none }
+
+// `lineup` has the entrant in each garden.
+fn Scrapbook.offer(edit self, viewer: Viewing, report: Report, lineup: [Int]) {
+  claim identical(@replay, old @replay) or (@replay is some(chosen) and identical(chosen, report))
+
+  if lineup.find_where(entrant => entrant == viewer.followed) is some(garden) {
+    @matches.push(Performance(report.game, garden))
+  }
+
+  if viewer.watched is some(choice) and choice.prefers(report.number, @replay?.number, @matches) {
+    @replay = report
+  }
+}
+
 pub data Season {
   storms: Int,
   matches: Int,
@@ -189,25 +205,29 @@ pub fn play_season(
     laws.lead_change_count(game.frames) <= laws.lead_change_count(result.highlight.game.frames)
   }
 
+  // A replay is of a match just as it was played.
+  claim if result.replay is some(chosen) {
+    any play.play(_, _) returned game { identical(game, chosen.game) }
+  }
+
   var league = entrants.map(entrant => Standing { entrant }), shortlist = Shortlist {}
-  var matches = List<Performance>(), replay: Report? = none
+  var scrapbook = Scrapbook {}
   for_each_fixture(seed, storms, entrants.size, (conditions, lineup) => {
     game = play.play(conditions, lineup.map(entrant => entrants[entrant]))
     report = Report(shortlist.counts.size + 1, game)
-    for garden, entrant in lineup {
-      league[entrant].record(report, garden)
-      if entrant == viewer.followed { matches.push(Performance(report.game, garden)) }
-    }
-
-    if viewer.watched is some(choice) and choice.prefers(report.number, replay?.number, matches) {
-      replay = report
-    }
-
+    for garden, entrant in lineup { league[entrant].record(report, garden) }
+    scrapbook.offer(viewer, report, lineup)
     shortlist.offer(report)
   })
 
+  // The shortlist has heard of every match.
+  prove every play.play(_, _) returned game {
+    shortlist.counts.has(laws.lead_change_count(game.frames))
+  }
+
   rank(edit league)
   highlight = shortlist.best else panic("a season has at least one match")
+  Scrapbook { matches, replay } = take scrapbook
   Season {
     storms,
     matches: shortlist.counts.size,
