@@ -1,5 +1,6 @@
 // One neighbour's season, match by match.
 import ./habits { Entrant, Trigger }
+import ./laws
 import ./ledger { Ledger }
 import ./play { Match }
 
@@ -13,6 +14,16 @@ pub data Run {
 pub data Performance { garden: Int, place: Int, is_shared: Bool, points: Ledger, run: Run? }
 
 pub fn Performance.new(game: Match, garden: Int) -> Performance {
+  spec full_time = game.frames[game.whistle()]
+  spec mine = laws.points_of(full_time[garden])
+
+  // Their points and their win are the ones that the league records.
+  claim result.garden == garden and result.points.kept == mine
+  claim result.is_win() == laws.is_ahead(full_time, garden)
+  claim result.place == 1 + full_time.count(them => laws.points_of(them) > mine)
+  claim result.is_shared
+    == any other, them in full_time { other != garden and laws.points_of(them) == mine }
+
   scores = game.scores(game.whistle())
   Performance {
     garden,

@@ -3,7 +3,7 @@
 import ./ground { Garden, Segment }
 import ./habits { Entrant }
 import ./neighbour { Decision, Neighbour, View }
-import ./play { Conditions, Outing }
+import ./play { Conditions, Match, Outing }
 import ./washing { Item }
 import ./weather { Storm }
 
@@ -52,6 +52,33 @@ pub spec fn is_moment_scored(
     and every index, exposure in storm.exposures {
       is_wash_scored(before[index].items, after[index].items, exposure.soakings, now)
     }
+}
+
+pub spec fn is_match_scored(game: Match) -> Bool {
+  game.frames.first() is some(start)
+    and is_fair_start(game.conditions.gardens, start)
+    and every now in 1..game.frames.size {
+      is_moment_scored(game.conditions.storm, game.frames[now - 1], game.frames[now], now)
+    }
+}
+
+// `history` has one item at each moment of a match that was scored by those laws.
+pub spec fn is_history_scored(history: [Item]) -> Bool {
+  history.first() is some(first)
+    and not first.is_wet
+    and first.points == 0
+    and every now in 1..history.size {
+      is_item_scored(history[now - 1], history[now], true)
+        or is_item_scored(history[now - 1], history[now], false)
+    }
+}
+
+// All that an item had earned by this moment, whether or not it got to keep it.
+pub spec fn earned_by(history: [Item], now: Int) -> Int {
+  if not (0 < now < history.size) { return 0 }
+  item = history[now]
+  earned_by(history, now - 1)
+    + if item.place == :line and not item.is_wet { item.kind.rate } else { 0 }
 }
 
 // Whether a sheet is on a line somewhere between these two spots.

@@ -113,6 +113,8 @@ pub fn play(conditions: Conditions, take players: List<Entrant>) -> Match {
     laws.is_moment_scored(conditions.storm, result.frames[now - 1], result.frames[now], now)
   }
 
+  claim laws.is_match_scored(result)
+
   // Everyone sets off just when their own rule fires on what they can see from where they stand.
   claim every at in 1..result.outings.size {
     result.outings[at - 1].moment <= result.outings[at].moment
