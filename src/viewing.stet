@@ -48,9 +48,29 @@ fn is_worse(one: Performance, other: Performance) -> Bool {
   (-one.points.lost(), one.points.kept) < (-other.points.lost(), other.points.kept)
 }
 
+spec fn beats(one: Performance, other: Performance) -> Bool {
+  if one.place != other.place { return one.place < other.place }
+  if one.is_shared != other.is_shared { return other.is_shared }
+  one.points.kept > other.points.kept
+}
+
+spec fn costs_more(one: Performance, other: Performance) -> Bool {
+  extra = one.points.rain + one.points.pool - other.points.rain - other.points.pool
+  extra > 0 or (extra == 0 and one.points.kept < other.points.kept)
+}
+
 // Whether the match numbered `latest` displaces the one that's been chosen so far. `form` has the
 // followed neighbour's matches up to that one.
 pub fn Choice.prefers(self, latest: Int, chosen: Int?, form: [Performance]) -> Bool {
+  // A tie leaves the earlier match in place.
+  claim if chosen is some(held) {
+    match self {
+      :number(wanted) => result == (latest == wanted)
+      :best => result == beats(form[latest - 1], form[held - 1])
+      :worst => result == costs_more(form[latest - 1], form[held - 1])
+    }
+  }
+
   match self {
     :number(wanted) => latest == wanted
     :best => chosen is not some(held) or is_better(form[latest - 1], form[held - 1])
