@@ -14,8 +14,10 @@ pub data Run {
 pub data Performance { garden: Int, place: Int, is_shared: Bool, points: Ledger, run: Run? }
 
 pub fn Performance.new(game: Match, garden: Int) -> Performance {
-  spec full_time = game.frames[game.whistle()]
+  spec full_time = game.frames[game.frames.size - 1]
   spec mine = laws.points_of(full_time[garden])
+
+  claim result.points == ledger.of_garden(game, garden)
 
   // Their points and their win are the ones that the league records.
   claim result.garden == garden and result.points.kept == mine

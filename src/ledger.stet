@@ -69,7 +69,7 @@ spec fn earned_on(game: Match, garden: Int, peg: Int) -> Int {
 }
 
 fn of_peg(game: Match, garden: Int, peg: Int) -> Ledger {
-  claim result.kept == game.frames[game.whistle()][garden].items[peg].points
+  claim result.kept == game.frames[game.frames.size - 1][garden].items[peg].points
   claim if laws.is_match_scored(game) { result.counted() == earned_on(game, garden, peg) }
 
   history = game.frames.map(frame => frame[garden].items[peg])
@@ -79,7 +79,7 @@ fn of_peg(game: Match, garden: Int, peg: Int) -> Ledger {
 }
 
 pub fn of_garden(game: Match, garden: Int) -> Ledger {
-  spec full_time = game.frames[game.whistle()][garden]
+  spec full_time = game.frames[game.frames.size - 1][garden]
   claim result.kept == laws.points_of(full_time)
 
   // Every point that was earned on any of the garden's pegs is counted once.
