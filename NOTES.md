@@ -1,7 +1,10 @@
 # Notes
 
 ## Open questions about the spec
-None. The owner has settled the earlier five, which now head the other rules.
+- Should `NAME runs` hold while a sheet hides that neighbour? The ticket doesn't mention sight, but
+  rule 2 does, so it holds only while they can be seen.
+- Whom has someone followed on `Dot runs and runners 2`? For now it's every runner in sight, Dot
+  among them, as it is for `runners 2` alone.
 
 ## Rules that must always hold
 1. My washing earns points for every moment that it hangs dry, and an item that gets wet is worth
@@ -17,6 +20,7 @@ None. The owner has settled the earlier five, which now head the other rules.
 8. Every point that my neighbour earned is counted once, as kept, rained on or lost in the pool, and
    their totals agree with the league.
 9. Following or watching changes no match and no league row.
+10. A name in my rule means the same neighbour in every match, whichever garden they have.
 
 ## Other rules
 - The rain costs points item by item, so a sheet that's indoors keeps its own when a sock is soaked.
@@ -41,6 +45,11 @@ None. The owner has settled the earlier five, which now head the other rules.
   is whoever drew out the most neighbours, directly or through others, and then the earliest, and
   then the furthest upwind. A bluff and the bluffer's real run are judged separately. The film shows
   the first four followers.
+- Whom they followed goes by the `or` part that sent them: every runner in sight if it has
+  `runners N`, and otherwise just those whom it names. A bluff's captions say whom the bluffer saw
+  only if that part names someone.
+- `NAME runs` takes a regular or any other entrant, even a later one. Names are compared as entries'
+  are, and shown as the league has them. An unknown name, or the entry's own, is a wrong entry.
 - In the league, wins separate those who are level on points, and after that they share a position.
   "Soaked" counts the items that the rain got, unless they ended up in the pool, and "Stampedes" the
   matches in which they were the culprit and were followed.
