@@ -5,10 +5,10 @@ pub const darkest_cloud = 9
 
 // All that a habit has to go on.
 pub data Senses {
-  clouds: Int = 0,   // how dark it is overhead
-  drops: Int = 0,    // how many have landed on their head so far
-  runners: Int = 0,  // how many others they can see going for their washing right now
-  seconds: Int = 0,  // since the match began
+  clouds: Int = 0,      // how dark it is overhead
+  drops: Int = 0,       // how many have landed on their head so far
+  runners: [Str] = [],  // whom they can see going for their washing right now
+  seconds: Int = 0,     // since the match began
 }
 
 pub type Sense = clouds | drops | runners | seconds
@@ -18,13 +18,13 @@ pub data Trigger { sense: Sense, at_least: Int }
 pub fn Trigger.fires(self, senses: Senses) -> Bool {
   claim if @sense == :clouds { result == (senses.clouds >= @at_least) }
   claim if @sense == :drops { result == (senses.drops >= @at_least) }
-  claim if @sense == :runners { result == (senses.runners >= @at_least) }
+  claim if @sense == :runners { result == (senses.runners.size >= @at_least) }
   claim if @sense == :seconds { result == (senses.seconds >= @at_least) }
 
   reading = match @sense {
     :clouds => senses.clouds
     :drops => senses.drops
-    :runners => senses.runners
+    :runners => senses.runners.size
     :seconds => senses.seconds
   }
 

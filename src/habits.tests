@@ -6,7 +6,7 @@ fn problem_with(entry: Str) -> Text {
 }
 
 test "each trigger reads its own sense, and fires from its number up" {
-  senses = Senses { clouds: 2, drops: 4, runners: 6, seconds: 8 }
+  senses = Senses { clouds: 2, drops: 4, runners: ["A", "B", "C", "D", "E", "F"], seconds: 8 }
   (word, reading) = each(("clouds", 2), ("drops", 4), ("runners", 6), ("seconds", 8))
   expect runs("run when {word} {reading - 1}", senses)
   expect runs("run when {word} {reading}", senses)
@@ -14,8 +14,9 @@ test "each trigger reads its own sense, and fires from its number up" {
 }
 
 test "'and' binds tighter than 'or'" {
-  senses = Senses { clouds: each(0, 7), runners: each(0, 1), drops: each(0, 2) }
-  expected = (senses.clouds == 7 and senses.runners == 1) or senses.drops == 2
+  dot: List<Str> = ["Dot"]
+  senses = Senses { clouds: each(0, 7), runners: dot[..each(0, 1)], drops: each(0, 2) }
+  expected = (senses.clouds == 7 and senses.runners.size == 1) or senses.drops == 2
   expect runs("run when clouds 7 and runners 1 or drops 2", senses) == expected
 }
 

@@ -1,7 +1,7 @@
-// One neighbour during a match. They act on a View and on routes that they know by heart, and are
-// never handed the storm, the pool or the other neighbours.
+// One neighbour during a match. They act on a View, and on what they know by heart: their routes,
+// and who has which garden. They're never handed the storm, the pool or what the others are doing.
 import ./ground { Garden, Peg, Spot }
-import ./habits { Habit, Rule, Senses, Trigger }
+import ./habits { Entrant, Habit, Rule, Senses, Trigger }
 import ./washing { Item }
 
 // An armful that's any taller hides everything.
@@ -67,7 +67,7 @@ spec fn Decision.is_due_to(self, rule: Rule, view: View) -> Bool {
   fires(rule, view) and @followed == if fires_with(rule, view, 0) { [] } else { view.runners }
 }
 
-fn decide(rule: Rule, view: View, is_bluff: Bool) -> Decision? {
+fn decide(rule: Rule, players: [Entrant], view: View, is_bluff: Bool) -> Decision? {
   claim (result is not none) == fires(rule, view)
   claim if result is some(made) { made.is_bluff == is_bluff and made.is_due_to(rule, view) }
   claim if result is some(made) { rule.groups.has(made.reason) }
@@ -75,7 +75,8 @@ fn decide(rule: Rule, view: View, is_bluff: Bool) -> Decision? {
 
   alone = Senses { clouds: view.clouds, drops: view.drops, seconds: view.seconds }
   if rule.reason(alone) is some(reason) { return Decision { is_bluff, reason, followed: [] } }
-  reason = try rule.reason(Senses { ..alone, runners: view.runners.size })
+  runners = view.runners.map(garden => players[garden].name[..])
+  reason = try rule.reason(Senses { ..alone, runners })
   Decision { is_bluff, reason, followed: view.runners }
 }
 
@@ -110,7 +111,13 @@ pub spec fn Neighbour.would_decide(self, decision: Decision?, habit: Habit, view
 }
 
 // Plays one moment, and returns the decision if it's the one in which they set off.
-pub fn Neighbour.act(edit self, habit: Habit, routes: Routes, view: View) -> Decision? {
+pub fn Neighbour.act(
+  edit self,
+  habit: Habit,
+  routes: Routes,
+  players: [Entrant],
+  view: View,
+) -> Decision? {
   claim (old self).would_decide(result, habit, view)
   claim if result is some(made) {
     @spot == old @spot and @activity == if made.is_bluff { :bluffing } else { :startled }
@@ -146,13 +153,15 @@ pub fn Neighbour.act(edit self, habit: Habit, routes: Routes, view: View) -> Dec
     @items.all(item => item.place == :indoors or item.place == :pool)
   }
 
-  if @activity.is_watching and decide(habit.run, view, false) is some(decision) {
+  if @activity.is_watching and decide(habit.run, players, view, false) is some(decision) {
     @activity = :startled
     @pause = reaction_time
     return decision
   }
 
-  if @activity == :sitting and not @has_bluffed and decide(habit.bluff, view, true) is some(ruse) {
+  if @activity == :sitting
+      and not @has_bluffed
+      and decide(habit.bluff, players, view, true) is some(ruse) {
     @activity = :bluffing
     @has_bluffed = true
     return ruse

@@ -1,4 +1,5 @@
 import random
+import ./helpers
 
 fn garden_for(seed: Int) -> Garden {
   var rng = random.new(seed)
@@ -7,11 +8,13 @@ fn garden_for(seed: Int) -> Garden {
 
 fn habit(text: Str) -> Habit { habits.parse_entrant("Gran: {text}").habit }
 
+const players: List<Entrant> = helpers.mixed_players()
+
 // Returns the neighbour after each moment of a long time in which the view doesn't change.
 fn lived(garden: Garden, text: Str, view: View) -> List<Neighbour> {
   var gran = Neighbour(garden), states = List<Neighbour>()
   for _ in 0..200 {
-    _ = gran.act(habit(text), routes_of(garden), view)
+    _ = gran.act(habit(text), routes_of(garden), players, view)
     states.push(gran)
   }
 
@@ -54,7 +57,7 @@ test "wherever the pool is left, someone who can see it gets round it and home" 
       garden.pool = Spot { x, y }
       var gran = Neighbour(garden), moments = 0
       while gran.activity != :indoors {
-        _ = gran.act(entry, routes_of(garden), View { drops: 1, pool: garden.pool })
+        _ = gran.act(entry, routes_of(garden), players, View { drops: 1, pool: garden.pool })
         moments += 1
         expect moments < 150 and not gran.spot.is_in(garden.pool)
       }
@@ -77,7 +80,7 @@ test "wet washing is fetched too" {
   for edit item in gran.items { item.pass_moment(true) }
   entry = habit(each("run when drops 1", "run carefully when drops 1"))
   for _ in 0..200 {
-    _ = gran.act(entry, routes_of(garden), View { drops: 1, pool: garden.pool })
+    _ = gran.act(entry, routes_of(garden), players, View { drops: 1, pool: garden.pool })
   }
 
   expect gran.activity == :indoors and gran.items.all(item => item.place == :indoors)
@@ -88,7 +91,7 @@ test "a fall costs time" {
   var gran = Neighbour(garden)
   gran.fall_in(garden.pool)
   for _ in 0..floundering_time {
-    _ = gran.act(habit("run when drops 1"), routes_of(garden), View { pool: garden.pool })
+    _ = gran.act(habit("run when drops 1"), routes_of(garden), players, View { pool: garden.pool })
     expect gran.activity == :floundering and gran.spot == garden.pool
   }
 }
@@ -101,9 +104,9 @@ test "a bluffer strolls out once, and touches nothing" {
 
 test "only someone who needed the runners has followed them" {
   rule = habit("run when runners 2 or drops 1").run
-  expect decide(rule, View { runners: [4] }, false) is none
-  expect decide(rule, View { runners: [1, 4] }, false)?.followed == [1, 4]
-  expect decide(rule, View { runners: [1, 4], drops: 1 }, false)?.followed == []
+  expect decide(rule, players, View { runners: [4] }, false) is none
+  expect decide(rule, players, View { runners: [1, 4] }, false)?.followed == [1, 4]
+  expect decide(rule, players, View { runners: [1, 4], drops: 1 }, false)?.followed == []
 }
 
 test "a fall spills the top of the armful and no more" {

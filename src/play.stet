@@ -33,6 +33,7 @@ fn play_garden(
   habit: Habit,
   garden: Garden,
   soakings: [Int],
+  players: [Entrant],
   view: View,
   now: Int,
 ) -> Decision? {
@@ -56,7 +57,7 @@ fn play_garden(
   }
 
   was_in_pool = player.spot.is_in(garden.pool)
-  decision = player.act(habit, neighbour.routes_of(garden), view)
+  decision = player.act(habit, neighbour.routes_of(garden), players, view)
   if player.spot.is_in(garden.pool) and not was_in_pool { player.fall_in(garden.pool) }
   for peg, soaking in soakings { player.items[peg].pass_moment(now >= soaking) }
   decision
@@ -93,7 +94,8 @@ fn play_moment(
     }
 
     soakings = conditions.storm.exposures[index].soakings
-    decision = play_garden(edit after[index], players[index].habit, garden, soakings, view, now)
+    habit = players[index].habit
+    decision = play_garden(edit after[index], habit, garden, soakings, players, view, now)
     if decision is some(made) {
       outings.push(Outing { garden: index, moment: now, decision: made })
     }
