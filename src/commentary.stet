@@ -32,11 +32,10 @@ fn sighting(game: Match, outing: Outing) -> Str {
 // Of several triggers, the runners are the most newsworthy, then a drop, and the time the least.
 pub fn is_cloud_blamed(outing: Outing) -> Bool {
   decision = outing.decision
-  senses = decision.reason.map(trigger => trigger.sense)
   not decision.is_bluff
     and decision.followed.is_empty()
-    and senses.has(:clouds)
-    and not senses.has(:drops)
+    and decision.reason.any(trigger => trigger is :at_least(:clouds, _))
+    and not decision.reason.any(trigger => trigger is :at_least(:drops, _))
 }
 
 // Says why someone set off, as in "felt a drop".
@@ -51,7 +50,7 @@ pub fn motive(game: Match, outing: Outing) -> Text {
   }
 
   if is_cloud_blamed(outing) { return "didn't like the look of that cloud" }
-  if decision.reason.any(trigger => trigger.sense == :drops) {
+  if decision.reason.any(trigger => trigger is :at_least(:drops, _)) {
     is_pigeon = game.conditions.storm.exposures[outing.garden].pigeon == outing.moment
     return if is_pigeon { "mistook a pigeon's offering for rain" } else { "felt a drop" }
   }

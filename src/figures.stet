@@ -17,11 +17,12 @@ fn headgear(habit: Habit) -> Headgear {
   if not habit.bluff.groups.is_empty() { return :shades }
   triggers = habit.run.groups[0]
   if triggers.size > 1 { return :headscarf }
-  match triggers[0].sense {
-    :clouds => :binoculars
-    :drops => :bald
-    :seconds => :bowler
-    :runners => if triggers[0].at_least == 1 { :frizz } else { :curlers }
+  match triggers[0] {
+    :at_least(:clouds, _) => :binoculars
+    :at_least(:drops, _) => :bald
+    :at_least(:seconds, _) => :bowler
+    :at_least(:runners, 1) | :runs(_) => :frizz
+    :at_least(:runners, _) => :curlers
   }
 }
 

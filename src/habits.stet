@@ -13,22 +13,41 @@ pub data Senses {
 
 pub type Sense = clouds | drops | runners | seconds
 
-pub data Trigger { sense: Sense, at_least: Int }
+pub type Trigger =
+  | at_least(Sense, Int)
+  | runs(Text)  // the neighbour of this name
 
 pub fn Trigger.fires(self, senses: Senses) -> Bool {
-  claim if @sense == :clouds { result == (senses.clouds >= @at_least) }
-  claim if @sense == :drops { result == (senses.drops >= @at_least) }
-  claim if @sense == :runners { result == (senses.runners.size >= @at_least) }
-  claim if @sense == :seconds { result == (senses.seconds >= @at_least) }
-
-  reading = match @sense {
-    :clouds => senses.clouds
-    :drops => senses.drops
-    :runners => senses.runners.size
-    :seconds => senses.seconds
+  claim if self is :at_least(:clouds, level) { result == (senses.clouds >= level) }
+  claim if self is :at_least(:drops, level) { result == (senses.drops >= level) }
+  claim if self is :at_least(:runners, level) { result == (senses.runners.size >= level) }
+  claim if self is :at_least(:seconds, level) { result == (senses.seconds >= level) }
+  claim if self is :runs(name) {
+    result == any runner in senses.runners { runner == name }
   }
 
-  reading >= @at_least
+  match self {
+    :at_least(:clouds, level) => senses.clouds >= level
+    :at_least(:drops, level) => senses.drops >= level
+    :at_least(:runners, level) => senses.runners.size >= level
+    :at_least(:seconds, level) => senses.seconds >= level
+    :runs(name) => senses.runners.has(name)
+  }
+}
+
+// Whether it's waiting for this runner, by name or as one of a number.
+pub fn Trigger.heeds(self, runner: Str) -> Bool {
+  match self {
+    :at_least(sense, _) => sense == :runners
+    :runs(name) => name == runner
+  }
+}
+
+fn Trigger.text(self) -> Text {
+  match self {
+    :at_least(sense, level) => "{sense.name} {level}"
+    :runs(name) => "{name} runs"
+  }
 }
 
 // The triggers in a group are joined by "and", and the groups by "or". With none, it never fires.
@@ -45,9 +64,7 @@ pub fn Rule.reason(self, senses: Senses) -> List<Trigger>? {
   @groups.first_where(group => group.all(trigger => trigger.fires(senses)))
 }
 
-pub fn group_text(group: [Trigger]) -> Text {
-  group.map(each => "{each.sense.name} {each.at_least}").join(" and ")
-}
+pub fn group_text(group: [Trigger]) -> Text { group.map(each => each.text()).join(" and ") }
 
 pub fn Rule.text(self) -> Text { @groups.map(group => group_text(group)).join(" or ") }
 
@@ -148,5 +165,5 @@ fn parse_trigger(words: [Str]) -> Trigger {
     fail BadEntry { problem: "clouds get no darker than {darkest_cloud}" }
   }
 
-  Trigger { sense, at_least }
+  :at_least(sense, at_least)
 }

@@ -13,6 +13,12 @@ test "each trigger reads its own sense, and fires from its number up" {
   expect not runs("run when {word} {reading + 1}", senses)
 }
 
+test "a name fires for that runner, and for no other" {
+  trigger = Trigger.runs("Dot")
+  expect trigger.fires(Senses { runners: ["Sly Sid", "Dot"] })
+  expect not trigger.fires(Senses { runners: ["Sly Sid", "Dotty"], clouds: 9, drops: 9 })
+}
+
 test "'and' binds tighter than 'or'" {
   dot: List<Str> = ["Dot"]
   senses = Senses { clouds: each(0, 7), runners: dot[..each(0, 1)], drops: each(0, 2) }
@@ -32,7 +38,9 @@ type Groups = List<Group> where it.size > 0
 
 fn rule_of(groups: [Group]) -> Rule {
   Rule {
-    groups: groups.map(group => group.map(((sense, at_least)) => Trigger { sense, at_least })),
+    groups: groups.map(
+      group => group.map(((sense, at_least)) => Trigger.at_least(sense, at_least))
+    ),
   }
 }
 

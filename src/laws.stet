@@ -135,7 +135,7 @@ pub spec fn is_own_decision(
   if not before[me].activity.is_watching { return decision is none }
   any view: View {
     is_true_view(view, me, conditions, before, now)
-      and before[me].would_decide(decision, players[me].habit, view)
+      and before[me].would_decide(decision, players[me].habit, players, view)
   }
 }
 

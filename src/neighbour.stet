@@ -42,42 +42,69 @@ pub fn routes_of(garden: Garden) -> Routes {
   Routes { door: garden.door, deckchair: garden.deckchair, pegs: garden.pegs }
 }
 
-// Why someone set off. `followed` has the gardens whose runners they saw, and is empty if they'd
-// have gone without seeing anyone.
+// Why someone set off. `followed` has the gardens of the runners in sight whom that reason heeds,
+// and is empty if they'd have gone without seeing anyone.
 pub data Decision { is_bluff: Bool, reason: List<Trigger>, followed: List<Int> }
 
-// Whether a rule fires for someone with this view, if they had this many runners in sight.
-spec fn fires_with(rule: Rule, view: View, runners: Int) -> Bool {
-  any group in rule.groups {
-    every trigger in group {
-      trigger.at_least <= match trigger.sense {
-        :clouds => view.clouds
-        :drops => view.drops
-        :runners => runners
-        :seconds => view.seconds
-      }
+// Whether these triggers all hold for someone with this view, if those gardens' runners were in
+// sight.
+spec fn holds_with(group: [Trigger], players: [Entrant], view: View, runners: [Int]) -> Bool {
+  every trigger in group {
+    match trigger {
+      :at_least(:clouds, level) => level <= view.clouds
+      :at_least(:drops, level) => level <= view.drops
+      :at_least(:runners, level) => level <= runners.size
+      :at_least(:seconds, level) => level <= view.seconds
+      :runs(name) => any garden in runners { has_garden(players, name, garden) }
     }
   }
 }
 
-spec fn fires(rule: Rule, view: View) -> Bool { fires_with(rule, view, view.runners.size) }
+spec fn has_garden(players: [Entrant], name: Str, garden: Int) -> Bool {
+  0 <= garden < players.size and players[garden].name == name
+}
 
-// The rule fires, and the runners get the blame just if it wouldn't have without them.
-spec fn Decision.is_due_to(self, rule: Rule, view: View) -> Bool {
-  fires(rule, view) and @followed == if fires_with(rule, view, 0) { [] } else { view.runners }
+spec fn fires_with(rule: Rule, players: [Entrant], view: View, runners: [Int]) -> Bool {
+  any group in rule.groups { holds_with(group, players, view, runners) }
+}
+
+spec fn fires(rule: Rule, players: [Entrant], view: View) -> Bool {
+  fires_with(rule, players, view, view.runners)
+}
+
+// Whether these triggers count runners, or name the one in this garden.
+spec fn waits_for(group: [Trigger], players: [Entrant], garden: Int) -> Bool {
+  any trigger in group {
+    trigger is :at_least(:runners, _)
+      or (trigger is :runs(name) and has_garden(players, name, garden))
+  }
+}
+
+// A part of the rule holds. The runners whom it waits for get the blame, just if the rule wouldn't
+// have fired without them.
+spec fn Decision.is_due_to(self, rule: Rule, players: [Entrant], view: View) -> Bool {
+  rule.groups.has(@reason)
+    and holds_with(@reason, players, view, view.runners)
+    and @followed
+      == if fires_with(rule, players, view, []) {
+        []
+      } else {
+        view.runners.filter(garden => waits_for(@reason, players, garden))
+      }
 }
 
 fn decide(rule: Rule, players: [Entrant], view: View, is_bluff: Bool) -> Decision? {
-  claim (result is not none) == fires(rule, view)
-  claim if result is some(made) { made.is_bluff == is_bluff and made.is_due_to(rule, view) }
-  claim if result is some(made) { rule.groups.has(made.reason) }
-  claim if result is some(made) { made.followed.is_empty() or made.followed == view.runners }
+  claim (result is not none) == fires(rule, players, view)
+  claim if result is some(made) {
+    made.is_bluff == is_bluff and made.is_due_to(rule, players, view)
+  }
 
   alone = Senses { clouds: view.clouds, drops: view.drops, seconds: view.seconds }
   if rule.reason(alone) is some(reason) { return Decision { is_bluff, reason, followed: [] } }
   runners = view.runners.map(garden => players[garden].name[..])
   reason = try rule.reason(Senses { ..alone, runners })
-  Decision { is_bluff, reason, followed: view.runners }
+  followed = view.runners.filter(garden => reason.any(each => each.heeds(players[garden].name)))
+  Decision { is_bluff, reason, followed }
 }
 
 pub data Neighbour {
@@ -100,11 +127,17 @@ pub fn Neighbour.is_blind(self) -> Bool {
 }
 
 // They set off as soon as their own rule fires, and a real run comes before a bluff.
-pub spec fn Neighbour.would_decide(self, decision: Decision?, habit: Habit, view: View) -> Bool {
-  if @activity.is_watching and fires(habit.run, view) {
-    decision is some(made) and not made.is_bluff and made.is_due_to(habit.run, view)
-  } else if @activity == :sitting and not @has_bluffed and fires(habit.bluff, view) {
-    decision is some(made) and made.is_bluff and made.is_due_to(habit.bluff, view)
+pub spec fn Neighbour.would_decide(
+  self,
+  decision: Decision?,
+  habit: Habit,
+  players: [Entrant],
+  view: View,
+) -> Bool {
+  if @activity.is_watching and fires(habit.run, players, view) {
+    decision is some(made) and not made.is_bluff and made.is_due_to(habit.run, players, view)
+  } else if @activity == :sitting and not @has_bluffed and fires(habit.bluff, players, view) {
+    decision is some(made) and made.is_bluff and made.is_due_to(habit.bluff, players, view)
   } else {
     decision is none
   }
@@ -118,7 +151,7 @@ pub fn Neighbour.act(
   players: [Entrant],
   view: View,
 ) -> Decision? {
-  claim (old self).would_decide(result, habit, view)
+  claim (old self).would_decide(result, habit, players, view)
   claim if result is some(made) {
     @spot == old @spot and @activity == if made.is_bluff { :bluffing } else { :startled }
   }

@@ -109,6 +109,20 @@ test "only someone who needed the runners has followed them" {
   expect decide(rule, players, View { runners: [1, 4], drops: 1 }, false)?.followed == []
 }
 
+test "someone who waits for a neighbour has followed them, and not the others in sight" {
+  rule = Rule { groups: [[:runs("P1"), :runs("P3")], [:runs("P4")], [:at_least(:drops, 1)]] }
+  expect decide(rule, players, View { runners: [0, 1, 2] }, false) is none
+  expect decide(rule, players, View { runners: [1, 2, 4] }, false)?.followed == [4]
+  expect decide(rule, players, View { runners: [0, 1, 3, 4] }, false)?.followed == [1, 3]
+  expect decide(rule, players, View { runners: [4], drops: 1 }, false)?.followed == []
+}
+
+test "a part that counts runners too has followed them all" {
+  rule = Rule { groups: [[:runs("P1"), :at_least(:runners, 2)]] }
+  expect decide(rule, players, View { runners: [0, 2] }, false) is none
+  expect decide(rule, players, View { runners: [0, 1] }, false)?.followed == [0, 1]
+}
+
 test "a fall spills the top of the armful and no more" {
   var items = washing.wash.map(kind => Item(kind))
   for edit item in items { item.snatch() }

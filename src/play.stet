@@ -42,7 +42,7 @@ fn play_garden(
   // They're shown their own pool, unless it's behind their armful.
   proved require view.pool == if player.is_blind() { none } else { garden.pool }
   claim laws.is_wash_scored(old player.items, player.items, soakings, now)
-  claim (old player).would_decide(result, habit, view)
+  claim (old player).would_decide(result, habit, players, view)
   claim laws.is_acted_on(result, old player, player)
 
   // Whoever steps into the pool falls, and nobody who can see it loses any washing to it.
