@@ -103,6 +103,7 @@ pub fn as_seen(name: Str) -> Text {
 pub data BadEntry { problem: Text }
 
 // Reads an entry such as "Gran: bluff when seconds 5, run when clouds 7 and runners 1 or drops 2".
+// The names in its triggers are left as they were typed, since it doesn't know who else is playing.
 pub fn parse_entrant(entry: Str) -> Entrant {
   (typed_name, some(habit)) = entry.cut(':') else fail BadEntry {
     problem: "write a name, a colon and a habit, as in 'Gran: run when drops 2'",
@@ -114,14 +115,14 @@ pub fn parse_entrant(entry: Str) -> Entrant {
     fail BadEntry { problem: "the name has a control character in it" }
   }
 
-  Entrant { name, habit: parse_habit(habit.lower_ascii()) }
+  Entrant { name, habit: parse_habit(habit) }
 }
 
 fn parse_habit(text: Str) -> Habit {
   var run: Rule? = none, bluff: Rule? = none, is_careful = false
   for clause in text.split(',') {
     words = clause.words().list()
-    match words {
+    match words.map(word => word.lower_ascii()) {
       ["run", "when", ..] if run is none => run = parse_rule(words[2..])
       ["run", "carefully", "when", ..] if run is none => {
         run = parse_rule(words[3..])
@@ -144,14 +145,17 @@ fn parse_habit(text: Str) -> Habit {
 
 fn parse_rule(words: [Str]) -> Rule {
   var groups = List<List<Trigger>>()
-  for group in words.split_where(word => word == "or") {
-    groups.push(group.split_where(word => word == "and").map(each => parse_trigger(each)))
+  for group in words.split_where(word => word.equals_no_case_ascii("or")) {
+    triggers = group.split_where(word => word.equals_no_case_ascii("and"))
+    groups.push(triggers.map(each => parse_trigger(each)))
   }
 
   Rule { groups }
 }
 
-fn parse_trigger(words: [Str]) -> Trigger {
+fn parse_trigger(typed: [Str]) -> Trigger {
+  words = typed.map(word => word.lower_ascii())
+  if words.size > 1 and words.last() == "runs" { return :runs(typed[..typed.size - 1].join(" ")) }
   [word, number] = words else fail BadEntry {
     problem: "expected a trigger such as 'drops 2', but found '{words.join(" ")}'",
   }

@@ -32,15 +32,27 @@ test "case, spacing and the order of clauses are the user's choice" {
   expect entrant.habit.text() == "bluff when seconds 5, run carefully when drops 2"
 }
 
+test "a name is whatever comes before 'runs'" {
+  habit = parse_habit("BLUFF when Dot RUNS, run when  sly  SID runs AND drops 1 OR Zoë runs")
+  expect habit.text() == "bluff when Dot runs, run when sly SID runs and drops 1 or Zoë runs"
+}
+
 type Level = Int where 1 <= it <= darkest_cloud
-type Group = List<(Sense, Level)> where it.size > 0
+
+// Some of these names look like other parts of a habit.
+const names: List<Text> = ["Dot", "Bald Derek", "drops", "clouds 7", "runs", "run when", "Sandy"]
+
+type Name = Int where 0 <= it < names.size
+type Part = at_least(Sense, Level) | runs(Name)
+type Group = List<Part> where it.size > 0
 type Groups = List<Group> where it.size > 0
 
 fn rule_of(groups: [Group]) -> Rule {
   Rule {
-    groups: groups.map(
-      group => group.map(((sense, at_least)) => Trigger.at_least(sense, at_least))
-    ),
+    groups: groups.map(group => group.map(part => match part {
+      :at_least(sense, level) => Trigger.at_least(sense, level)
+      :runs(name) => Trigger.runs(names[name])
+    })),
   }
 }
 
@@ -66,6 +78,8 @@ test "a bad entry is refused with the reason" {
     ("Gran: run when drops 1 or", "expected a trigger"),
     ("Gran: run when and drops 1", "expected a trigger"),
     ("Gran: run when drops 1 clouds 2", "found 'drops 1 clouds 2'"),
+    ("Gran: run when runs", "found 'runs'"),
+    ("Gran: run when Dot runs drops 1", "found 'dot runs drops 1'"),
     ("Gran: run when knees 1", "'knees' isn't one of"),
     ("Gran: run when drops few", "'few' isn't a count"),
     ("Gran: run when seconds 99999999999999999999", "isn't a count"),

@@ -13,8 +13,9 @@ type StormCount = Int where it >= 1, "has to be 1 or more"
 // Plays a season of the Back Garden Laundry Cup, and saves its best match as an animated SVG.
 //
 // Enter a neighbour as in --enter "Gran: run when clouds 7 and runners 1 or drops 2". The triggers
-// are clouds N (darkness, 1 to 9), drops N (felt), runners N (in sight) and seconds N. Write "run
-// carefully when" to make two trips, and add "bluff when ...," to stroll out with an empty basket.
+// are clouds N (darkness, 1 to 9), drops N (felt), runners N (in sight), seconds N and NAME runs
+// (in sight, as in "Bald Derek runs"). Write "run carefully when" to make two trips, and add "bluff
+// when ...," to stroll out with an empty basket.
 data Options {
   enter: List<Text>,        // add a neighbour, as often as you like
   follow: Text?,            // print this neighbour's form, match by match

@@ -348,3 +348,21 @@ test "the help shows how to follow and to watch" with scenarios {
     expect help.contains("--follow NAME") and help.contains("--watch WHICH")
   })
 }
+
+test "the help shows how to copy a neighbour" with scenarios {
+  with_tool(() => { expect run_command("--help").stdout.contains("NAME runs") })
+}
+
+test "a stranger can't be copied" with scenarios {
+  expect_refusal(
+    "-e 'Gran: run when Derek runs'",
+    "Gran can't copy 'Derek': nobody of that name lives on the terrace",
+  )
+}
+
+test "nobody can copy themselves" with scenarios {
+  expect_refusal(
+    "-e 'Gran: bluff when GRAN runs, run when drops 1'",
+    "Gran can't copy 'GRAN': nobody can copy themselves",
+  )
+}

@@ -1,6 +1,6 @@
 // The neighbours who always play, and whoever is entered against them.
 import unicode
-import ./habits { BadEntry, Entrant }
+import ./habits { BadEntry, Entrant, Rule }
 
 // They're written just as a user's entries are.
 const regulars: List<Text> = [
@@ -19,6 +19,27 @@ pub fn find(field: [Entrant], name: Str) -> Int? {
   field.find_where(entrant => name_key(entrant.name) == name_key(name))
 }
 
+// Returns the league's spelling of a name that was typed in this entrant's habit.
+fn copied_name(field: [Entrant], copier: Int, typed: Str) -> Text {
+  refusal = "{field[copier].name} can't copy '{typed}'"
+  copied = find(field, typed)
+    else fail BadEntry { problem: "{refusal}: nobody of that name lives on the terrace" }
+
+  if copied == copier {
+    fail BadEntry { problem: "{refusal}: nobody can copy themselves" }
+  }
+
+  field[copied].name
+}
+
+fn with_league_names(rule: Rule, field: [Entrant], copier: Int) -> Rule {
+  Rule {
+    groups: rule.groups.map(group => group.map(trigger => {
+      if trigger is :runs(typed) { :runs(copied_name(field, copier, typed)) } else { trigger }
+    })),
+  }
+}
+
 pub fn field_with(entries: [Text]) -> List<Entrant> {
   var field = List<Entrant>(), names = Set<Text>()
   for entry in regulars + entries {
@@ -31,6 +52,12 @@ pub fn field_with(entries: [Text]) -> List<Entrant> {
     }
 
     field.push(entrant)
+  }
+
+  // A habit can name someone who's entered later, so this waits until everyone is in.
+  for at in 0..field.size {
+    field[at].habit.bluff = with_league_names(field[at].habit.bluff, field, at)
+    field[at].habit.run = with_league_names(field[at].habit.run, field, at)
   }
 
   field

@@ -62,3 +62,43 @@ test "a neighbour is found by any name that would be refused as theirs, and by n
   expect ["ZOË", " bald  derek ", "Dot\u{200b}"].map(name => find(field, name)) == [7, 1, 2]
   expect ["Zoe", "Derek", "", "D\u{43e}t"].all(name => find(field, name) is none)
 }
+
+test "a trigger can name a regular or any other entrant, and spells them as the league does" {
+  field = field_with([
+    "Al: run when drops 1",
+    "Gran: bluff when al runs or ZOË runs, run when bald\u{a0}derek runs and D\u{200b}OT runs",
+    "Zoë: run when mary jane runs",
+    "Mary  Jane: run when gran runs",
+  ])
+
+  expect field[8..].map(entrant => entrant.habit.text()) == [
+    "bluff when Al runs or Zoë runs, run when Bald Derek runs and Dot runs",
+    "run when Mary  Jane runs",
+    "run when Gran runs",
+  ]
+}
+
+test "nobody can copy a stranger or themselves, anywhere in their habit" {
+  (name, reason) = each(
+    ("Derek", "nobody of that name lives on the terrace"),
+    ("\u{200b}", "nobody of that name lives on the terrace"),
+    ("gRAN", "nobody can copy themselves"),
+  )
+
+  habit = each(
+    "run when {name} runs",
+    "run carefully when drops 1 or Dot runs and {name} runs",
+    "bluff when {name} runs, run when Dot runs",
+  )
+
+  expect field_with(["Gran: {habit}"]) fails BadEntry {
+    problem: "Gran can't copy '{name}': {reason}",
+  }
+}
+
+test "a name with 'and', 'or' or a comma in it can be entered, but not copied" {
+  name = each("Tom and Jerry", "This OR That", "Smith, John")
+  entry = "{name}: run when drops 1"
+  expect field_with([entry])[7].name == name
+  expect field_with([entry, "Gran: run when {name} runs"]) fails BadEntry { .. }
+}
