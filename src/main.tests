@@ -366,3 +366,269 @@ test "nobody can copy themselves" with scenarios {
     "Gran can't copy 'GRAN': nobody can copy themselves",
   )
 }
+
+test "someone who copies Bald Derek runs when they see him go" with scenarios {
+  arguments =
+    "--seed 51 --storms 1 -e 'Gran: run when Bald Derek runs or drops 1' --follow Gran --watch 6"
+  stdout = """
+    THE BACK GARDEN LAUNDRY CUP, after 1 storm
+
+    #  Neighbour     Points  Played  Won  Soaked  Splashes  Stampedes  Habit
+    1  Sly Sid       14,504       8    3       0         1          3  bluff when clouds 5, run when drops 2
+    2  Bald Derek    13,740       8    5       0         1          0  run when drops 1
+    3  Gran          13,453       8    0       0         1          0  run when Bald Derek runs or drops 1
+    4  The Major      8,086       8    0       2         1          0  run when seconds 15 or runners 3
+    5  Dot            8,002       8    0       2         1          0  run when runners 2
+    6  Mrs Nimbus     7,098       8    0       0         0          5  run carefully when clouds 7
+    7  Auntie Pru     6,327       8    0       0         1          0  run when clouds 6 and runners 1
+    8  Nervous Nell   5,622       8    0       0         1          0  run when runners 1
+
+    REPLAY: Match 6 of 8, with 0 lead changes
+
+    Garden  Neighbour     Points  Washing
+         1  Bald Derek      1515  sock 126, pants 129, sock 132, sheet 408, shirt 282, sheet 438
+         2  Mrs Nimbus       672  pants 36, sock 40, sheet 135, sock 50, shirt 108, sheet 303
+         3  Nervous Nell     761  sheet 180, sock 64, pants 67, sock 70, sheet 222, shirt 158
+         4  The Major        873  sock 68, shirt 142, pants 75, sheet 240, sheet 258, sock 90
+         5  Dot              885  sock 68, sock 71, pants 74, sheet 237, shirt 168, sheet 267
+         6  Sly Sid         2010  sock 171, pants 174, sock 177, shirt 360, sheet 555, sheet 573
+         7  Auntie Pru       843  sock 66, shirt 138, sock 72, sheet 228, pants 81, sheet 258
+         8  Gran             979  sock 133, sock 136, shirt 278, sheet 432, sheet pool, pants pool
+
+    INQUIRY: Sly Sid started it with an empty basket, and 4 neighbours followed.
+
+    FORM: Gran
+
+    Match  Garden  Place  Points  Rain  Pool   Ran  Because          Saw
+        1       5      2   1,908     0     0  14.5  drops 1          -
+        2       4      2   1,830     0     0  13.9  drops 1          -
+        3       3      2   1,762     0     0  13.7  drops 1          -
+        4       2      2   1,583     0     0  11.9  drops 1          -
+        5       1      3   1,515     0     0  11.2  drops 1          -
+        6       8      3     979     0   605  11.8  Bald Derek runs  Bald Derek
+        7       7      2   1,965     0     0  15.3  drops 1          -
+        8       6      2   1,911     0     0  14.7  drops 1          -
+
+    Because          Matches  Won  Points  Rain  Pool  Average
+    Bald Derek runs        1    0     979     0   605      979
+    drops 1                7    0  12,474     0     0    1,782
+    never                  0    0       0     0     0        -
+    all                    8    0  13,453     0   605    1,681
+
+    """
+
+  with_tool(() => { expect run_command(arguments) == CommandResult { stdout } })
+}
+
+test "a copied name is spelled as the league has it, and a bluff counts" with scenarios {
+  arguments = "--seed 128 --storms 1 -e 'Gran: run carefully when sly  SID runs or clouds 5' --follow Gran --watch 8"
+  stdout = """
+    THE BACK GARDEN LAUNDRY CUP, after 1 storm
+
+    #  Neighbour     Points  Played  Won  Soaked  Splashes  Stampedes  Habit
+    1  Bald Derek    18,624       8    4       0         2          0  run when drops 1
+    2  Sly Sid       17,278       8    3       7         2          2  bluff when clouds 5, run when drops 2
+    3  Mrs Nimbus     8,726       8    0       0         0          1  run carefully when clouds 7
+    4  The Major      8,550       8    1       0         2          0  run when seconds 15 or runners 3
+    5  Gran           8,165       8    0       0         0          5  run carefully when Sly Sid runs or clouds 5
+    6  Auntie Pru     8,007       8    0       0         2          0  run when clouds 6 and runners 1
+    7  Dot            6,970       8    0       0         2          0  run when runners 2
+    8  Nervous Nell   6,808       8    0       0         2          0  run when runners 1
+
+    REPLAY: Match 8 of 8, with 0 lead changes
+
+    Garden  Neighbour     Points  Washing
+         1  Sly Sid          430  pants 209, sheet rain, sock rain, sock 221, sheet pool, shirt pool
+         2  The Major       1033  pants 83, sheet 264, sock 92, shirt 190, sock 98, sheet 306
+         3  Mrs Nimbus       997  shirt 118, sheet 195, sock 70, sheet 360, sock 125, pants 129
+         4  Auntie Pru       396  shirt 124, sock 65, sheet 207, sheet pool, sock pool, pants pool
+         5  Nervous Nell     844  sock 65, pants 68, sock 71, shirt 148, sheet 237, sheet 255
+         6  Bald Derek      2720  sock 237, shirt 480, sheet 735, sheet 753, pants 256, sock 259
+         7  Dot              963  pants 76, shirt 160, sock 83, sock 86, sheet 270, sheet 288
+         8  Gran             764  sock 45, sheet 150, shirt 112, sock 60, pants 64, sheet 333
+
+    INQUIRY: Sly Sid started it with an empty basket, and 5 neighbours followed.
+
+    FORM: Gran
+
+    Match  Garden  Place  Points  Rain  Pool  Ran  Because       Saw
+        1       7      3   1,246     0     0  7.0  clouds 5      -
+        2       6      6   1,239     0     0  6.3  clouds 5      -
+        3       5      6   1,124     0     0  5.6  clouds 5      -
+        4       4      6   1,071     0     0  4.8  clouds 5      -
+        5       3      6     997     0     0  4.0  clouds 5      -
+        6       2      6     859     0     0  3.3  clouds 5      -
+        7       1      6     865     0     0  2.6  clouds 5      -
+        8       8      6     764     0     0  2.7  Sly Sid runs  Sly Sid
+
+    Because       Matches  Won  Points  Rain  Pool  Average
+    Sly Sid runs        1    0     764     0     0      764
+    clouds 5            7    0   7,401     0     0    1,057
+    never               0    0       0     0     0        -
+    all                 8    0   8,165     0     0    1,020
+
+    """
+
+  with_tool(() => { expect run_command(arguments) == CommandResult { stdout } })
+}
+
+test "an entrant can copy one who's entered later" with scenarios {
+  arguments = "--seed 79 --storms 1 -e 'Vi: run when Len runs and clouds 6 or clouds 9' -e 'Len: run when clouds 9' --follow Vi --watch 9"
+  stdout = """
+    THE BACK GARDEN LAUNDRY CUP, after 1 storm
+
+    #  Neighbour     Points  Played  Won  Soaked  Splashes  Stampedes  Habit
+    1  The Major     13,507       9    1       0         4          0  run when seconds 15 or runners 3
+    2  Dot           13,270       9    3       0         4          0  run when runners 2
+    3  Bald Derek    12,974       9    1       2         4          0  run when drops 1
+    4  Len           12,431       9    1       0         4          0  run when clouds 9
+    5  Vi            12,371       9    0       0         4          0  run when Len runs and clouds 6 or clouds 9
+    6  Sly Sid       11,901       9    3       9         4          8  bluff when clouds 5, run when drops 2
+    7  Mrs Nimbus     9,407       9    0       0         0          1  run carefully when clouds 7
+    8  Nervous Nell   7,306       9    0       0         4          0  run when runners 1
+    9  Auntie Pru     6,222       9    0       0         4          0  run when clouds 6 and runners 1
+
+    REPLAY: Match 9 of 9, with 1 lead change
+
+    Garden  Neighbour     Points  Washing
+         1  Len             1374  pants 114, sock 117, shirt 240, sheet 375, sheet 393, sock 135
+         2  Bald Derek      1825  pants 155, sock 158, sheet 486, shirt 334, sheet 516, sock 176
+         3  Nervous Nell     637  sock 85, shirt 176, sock 91, sheet 285, sheet pool, pants pool
+         4  Sly Sid         2010  sheet 519, pants 178, shirt 364, sock 185, sock 188, sheet 576
+         5  Auntie Pru       823  sock 64, sheet 204, shirt 146, pants 77, sheet 246, sock 86
+         6  Mrs Nimbus      1038  sheet 216, sheet 240, sock 85, sock 88, shirt 270, pants 139
+         7  The Major       1203  pants 165, shirt 338, sheet 522, sock 178, sheet pool, sock pool
+         8  Dot             1300  sock 179, sheet 549, pants 188, shirt 384, sheet pool, sock pool
+         9  Vi              1039  shirt 336, pants 172, sheet 531, sheet pool, sock pool, sock pool
+
+    INQUIRY: Sly Sid started it with an empty basket, and 2 neighbours followed.
+
+    FORM: Vi
+
+    Match  Garden  Place  Points  Rain  Pool   Ran  Because                Saw
+        1       8      4   1,251     0   764  15.7  clouds 9               -
+        2       7      6   1,189     0   724  14.8  clouds 9               -
+        3       6      4   1,765     0     0  13.9  clouds 9               -
+        4       5      3   1,725     0     0  13.2  clouds 9               -
+        5       4      4   1,614     0     0  12.4  clouds 9               -
+        6       3      6     952     0   589  11.5  clouds 9               -
+        7       2      5   1,462     0     0  10.7  clouds 9               -
+        8       1      3   1,374     0     0   9.9  clouds 9               -
+        9       9      6   1,039     0   926  15.4  Len runs and clouds 6  Len
+
+    Because                Matches  Won  Points  Rain   Pool  Average
+    Len runs and clouds 6        1    0   1,039     0    926    1,039
+    clouds 9                     8    0  11,332     0  2,077    1,416
+    never                        0    0       0     0      0        -
+    all                          9    0  12,371     0  3,003    1,374
+
+    """
+
+  with_tool(() => { expect run_command(arguments) == CommandResult { stdout } })
+}
+
+test "a bluff can copy a neighbour" with scenarios {
+  arguments = "--seed 3 --storms 1 -e 'Len: bluff when Mrs Nimbus runs, run when clouds 7' --follow Len --watch 4"
+  stdout = """
+    THE BACK GARDEN LAUNDRY CUP, after 1 storm
+
+    #  Neighbour     Points  Played  Won  Soaked  Splashes  Stampedes  Habit
+    1  Bald Derek    14,091       8    3       0         4          0  run when drops 1
+    2  Sly Sid       13,245       8    4       9         4          2  bluff when clouds 5, run when drops 2
+    3  Auntie Pru    10,424       8    0       0         4          0  run when clouds 6 and runners 1
+    4  The Major     10,387       8    1       0         4          1  run when seconds 15 or runners 3
+    5  Mrs Nimbus     9,968       8    0       0         0          5  run carefully when clouds 7
+    6  Nervous Nell   9,225       8    0       0         4          0  run when runners 1
+    7  Dot            8,250       8    0       4         4          0  run when runners 2
+    8  Len            6,835       8    0       0         4          0  bluff when Mrs Nimbus runs, run when clouds 7
+
+    REPLAY: Match 4 of 8, with 1 lead change
+
+    Garden  Neighbour     Points  Washing
+         1  Mrs Nimbus       960  shirt 128, sheet 210, sock 75, sock 78, pants 82, sheet 387
+         2  Len              536  sock 69, pants 72, shirt 152, sheet 243, sheet pool, sock pool
+         3  Dot              723  sheet 171, sock 61, sock 64, shirt 134, sheet 216, pants 77
+         4  Sly Sid         1745  sock 211, shirt 428, sheet 657, sock 223, pants 226, sheet pool
+         5  Bald Derek       625  sock 46, sheet 150, shirt 110, pants 59, sock 62, sheet 198
+         6  Auntie Pru      1425  sock 171, sheet 525, sheet 543, pants 186, shirt pool, sock pool
+         7  Nervous Nell    1245  sock 171, sock 174, shirt 354, sheet 546, sheet pool, pants pool
+         8  The Major       1933  sock 164, pants 167, shirt 342, sock 174, sheet 534, sheet 552
+
+    INQUIRY: The Major started it, and 2 neighbours followed.
+
+    FORM: Len
+
+    Match  Garden  Place  Points  Rain  Pool  Ran  Because   Saw
+        1       5      5   1,087     0     0  7.2  clouds 7  -
+        2       4      6     705     0   303  6.6  clouds 7  -
+        3       3      6     899     0     0  6.0  clouds 7  -
+        4       2      8     536     0   352  5.4  clouds 7  -
+        5       1      8     782     0     0  4.7  clouds 7  -
+        6       8      6   1,284     0     0  9.1  clouds 7  -
+        7       7      8     741     0   469  8.4  clouds 7  -
+        8       6      7     801     0   339  7.8  clouds 7  -
+
+    Because   Matches  Won  Points  Rain   Pool  Average
+    clouds 7        8    0   6,835     0  1,463      854
+    never           0    0       0     0      0        -
+    all             8    0   6,835     0  1,463      854
+
+    """
+
+  with_tool(() => { expect run_command(arguments) == CommandResult { stdout } })
+}
+
+test "two entrants can wait for each other, and both get soaked" with scenarios {
+  arguments =
+    "--seed 1 --storms 1 -e 'Vi: run when Len runs' -e 'Len: run when Vi runs' --follow Vi"
+  stdout = """
+    THE BACK GARDEN LAUNDRY CUP, after 1 storm
+
+    #  Neighbour     Points  Played  Won  Soaked  Splashes  Stampedes  Habit
+    1  Bald Derek    15,316       9    2       1         4          1  run when drops 1
+    2  The Major     15,113       9    0       0         4          2  run when seconds 15 or runners 3
+    3  Nervous Nell  14,464       9    1       0         4          0  run when runners 1
+    4  Mrs Nimbus    13,049       9    0      14         0          4  run carefully when clouds 7
+    5  Auntie Pru    12,607       9    3       9         4          0  run when clouds 6 and runners 1
+    6  Sly Sid       11,611       9    3      14         4          2  bluff when clouds 5, run when drops 2
+    7  Dot            6,217       9    0      29         3          0  run when runners 2
+    8  Vi                 0       9    0      54         0          0  run when Len runs
+    8  Len                0       9    0      54         0          0  run when Vi runs
+
+    HIGHLIGHT: Match 1 of 9, with 2 lead changes
+
+    Garden  Neighbour     Points  Washing
+         1  Auntie Pru         0  pants rain, shirt rain, sheet rain, sock rain, sock rain, sheet rain
+         2  Vi                 0  pants rain, shirt rain, sock rain, sock rain, sheet rain, sheet rain
+         3  Dot                0  sheet rain, sheet rain, shirt rain, sock pool, sock pool, pants pool
+         4  Bald Derek      2312  sock 199, sheet 609, pants 208, shirt 424, sheet 651, sock 221
+         5  Len                0  sheet rain, pants rain, sock rain, sheet rain, shirt rain, sock rain
+         6  Mrs Nimbus      1944  sheet 531, shirt 366, sheet 567, pants 238, sock 242, sock rain
+         7  Nervous Nell    1489  sheet 540, pants 185, sock 188, sheet 576, sock pool, shirt pool
+         8  Sly Sid          465  pants 231, sock 234, sheet rain, sock rain, shirt rain, sheet pool
+         9  The Major       1947  sock 166, sheet 510, sock 174, pants 177, sheet 546, shirt 374
+
+    INQUIRY: Mrs Nimbus started it, and 3 neighbours followed.
+
+    FORM: Vi
+
+    Match  Garden  Place  Points   Rain  Pool  Ran  Because  Saw
+        1       2     =6       0  2,628     0    -  never    -
+        2       1     =8       0  2,505     0    -  never    -
+        3       9     =6       0  3,121     0    -  never    -
+        4       8     =7       0  3,029     0    -  never    -
+        5       7     =7       0  2,944     0    -  never    -
+        6       6     =8       0  2,899     0    -  never    -
+        7       5     =8       0  2,843     0    -  never    -
+        8       4     =7       0  2,743     0    -  never    -
+        9       3     =8       0  2,650     0    -  never    -
+
+    Because   Matches  Won  Points    Rain  Pool  Average
+    Len runs        0    0       0       0     0        -
+    never           9    0       0  25,362     0        0
+    all             9    0       0  25,362     0        0
+
+    """
+
+  with_tool(() => { expect run_command(arguments) == CommandResult { stdout } })
+}

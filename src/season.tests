@@ -1,4 +1,6 @@
+import ./ground
 import ./helpers
+import ./sight
 
 type Few = Int where 1 <= it <= 4
 
@@ -179,4 +181,29 @@ test "the best and the worst match are the earliest that no other beats" {
   woes = rows.map(row => (row.points.rain + row.points.pool, -row.points.kept))
   expect best.featured().number - 1 == merits.find_where(one => merits.all(other => other <= one))
   expect worst.featured().number - 1 == woes.find_where(one => woes.all(other => other <= one))
+}
+
+test "a name means the same neighbour in every match, whichever gardens the two have" {
+  copied = each(0..5)
+  entrants = helpers.mixed_players() + [habits.parse_entrant("Gran: run when P{copied} runs")]
+  var gardens_followed = Set<Int>()
+  for_each_fixture(1, 12, 6, (conditions, lineup) => {
+    game = play.play(conditions, lineup.map(entrant => entrants[entrant]))
+    mine = lineup.find(5) else panic("everyone plays")
+    theirs = lineup.find(copied) else panic("everyone plays")
+    first_sighting = game.frames[..game.whistle()].find_where(frame => {
+      gaze = ground.Segment { from: frame[mine].spot, to: frame[theirs].spot }
+      frame[theirs].activity is :bluffing | :fetching | :carrying
+        and not sight.hanging_sheets(conditions.gardens, frame).any(sheet => gaze.crosses(sheet))
+    })
+
+    run = game.real_run(mine)
+    expect run?.moment == first_sighting.map(moment => moment + 1)
+    if run is some(outing) {
+      expect outing.decision.followed == [theirs]
+      _ = gardens_followed.add(theirs)
+    }
+  })
+
+  expect gardens_followed.size == 6
 }
