@@ -21,13 +21,30 @@ type News = start | decider | splash | lead | panic | outing | colour
 data Remark { moment: Int, news: News, pundit: Pundit, words: Text }
 
 // Says what the runners whom someone followed were doing when they were seen.
-fn sighting(game: Match, outing: Outing) -> Str {
+fn runners_deed(game: Match, outing: Outing) -> Str {
   frame = game.frames[outing.moment - 1]
   runners = outing.decision.followed
   laden = runners.count(garden => frame[garden].items.any(item => item.place == :arms))
   if laden == 0 { return "heading for the washing" }
   if laden == runners.size { "taking the washing in" } else { "on the move" }
 }
+
+// Three or more are just counted, apart from any who were being copied by name.
+fn runners_names(game: Match, outing: Outing) -> Text {
+  seen = outing.decision.followed.map(garden => game.players[garden].name)
+  if seen.size < 3 { return seen.join(" and ") }
+  var listed = seen.filter(name => outing.decision.reason.has(:runs(name)))
+  if listed.is_empty() { return "{seen.size} neighbours" }
+  others = seen.size - listed.size
+  if others > 0 { listed.push(others.with_noun("other", "others")) }
+  "{listed[..listed.size - 1].join(", ")} and {listed[listed.size - 1]}"
+}
+
+fn sighting(game: Match, outing: Outing) -> Text {
+  "saw {runners_names(game, outing)} {runners_deed(game, outing)}"
+}
+
+fn is_copying(outing: Outing) -> Bool { outing.decision.reason.any(trigger => trigger is :runs(_)) }
 
 // Of several triggers, the runners are the most newsworthy, then a drop, and the time the least.
 pub fn is_cloud_blamed(outing: Outing) -> Bool {
@@ -41,14 +58,12 @@ pub fn is_cloud_blamed(outing: Outing) -> Bool {
 // Says why someone set off, as in "felt a drop".
 pub fn motive(game: Match, outing: Outing) -> Text {
   decision = outing.decision
-  if decision.is_bluff { return "strolled out with an empty basket" }
-  match decision.followed.map(garden => game.players[garden].name) {
-    [] => {}
-    [one] => return "saw {one} {sighting(game, outing)}"
-    [one, other] => return "saw {one} and {other} {sighting(game, outing)}"
-    else => return "saw {decision.followed.size} neighbours {sighting(game, outing)}"
+  if decision.is_bluff {
+    ruse = "strolled out with an empty basket"
+    return if is_copying(outing) { "{sighting(game, outing)}, and {ruse}" } else { ruse }
   }
 
+  if not decision.followed.is_empty() { return sighting(game, outing) }
   if is_cloud_blamed(outing) { return "didn't like the look of that cloud" }
   if decision.reason.any(trigger => trigger is :at_least(:drops, _)) {
     is_pigeon = game.conditions.storm.exposures[outing.garden].pigeon == outing.moment
@@ -66,7 +81,9 @@ fn outing_remark(report: Report, outing: Outing) -> Remark {
   why = motive(report.game, outing)
   turn = report.game.outings.count(other => other.moment < outing.moment)
   is_following = not outing.decision.followed.is_empty()
-  words = if outing.decision.is_bluff {
+  words = if outing.decision.is_bluff and is_copying(outing) {
+    "{name} {why}! Oh, that's cynical."
+  } else if outing.decision.is_bluff {
     "{name} is off to the line... with an empty basket! Oh, that's cynical."
   } else if is_following {
     one_of(turn, [

@@ -32,6 +32,52 @@ test "the pundits give the real reason for an outing" {
   ]
 }
 
+// Three bluffers set off together, in plain sight of a fourth neighbour who has this habit.
+fn behind_three_bluffers(habit: Str) -> (Report, Outing) {
+  var conditions = helpers.conditions_for(1, 4)
+  for edit garden in conditions.gardens {
+    for edit peg in garden.pegs { peg.kind = :sock }
+  }
+
+  bluffer = "bluff when seconds 1, run when seconds 999"
+  game = play.play(conditions, helpers.players_with([bluffer, bluffer, bluffer, habit]))
+  outing = game.outings[3]
+  (Report(1, game), outing)
+}
+
+test "the pundits name whoever was copied, however big the crowd" {
+  (rule, who) = each(
+    ("P1 runs", "P1"),
+    ("P2 runs and P0 runs", "P0 and P2"),
+    ("P0 runs and P1 runs and P2 runs", "P0, P1 and P2"),
+    ("P0 runs and P2 runs and runners 3", "P0, P2 and 1 other"),
+    ("P1 runs and runners 2", "P1 and 2 others"),
+    ("runners 2 or P1 runs", "3 neighbours"),
+  )
+
+  (report, outing) = behind_three_bluffers("run when {rule}")
+  expect motive(report.game, outing) == "saw {who} heading for the washing"
+}
+
+test "a bluff's captions say whom the bluffer saw, just if they were copying by name" {
+  (rule, why, call) = each(
+    (
+      "P1 runs",
+      "saw P1 heading for the washing, and strolled out with an empty basket",
+      "P3 saw P1 heading for the washing, and strolled out with an empty basket!",
+    ),
+    (
+      "runners 1",
+      "strolled out with an empty basket",
+      "P3 is off to the line... with an empty basket!",
+    ),
+  )
+
+  (report, outing) = behind_three_bluffers("bluff when {rule}, run when seconds 999")
+  expect motive(report.game, outing) == why
+  expect outing_remark(report, outing).words == "{call} Oh, that's cynical."
+}
+
 test "someone who's seen at the door with an armful isn't heading for the washing" {
   game = season.play_season(regulars.field_with([]), 1, 12).highlight.game
   nell = game.outings.first_where(outing => game.players[outing.garden].name == "Nervous Nell")

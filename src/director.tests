@@ -17,6 +17,14 @@ test "the ring is on whoever started it, and sight lines are only drawn for thei
   expect graphics.has(:stamp("GUILTY")) == not stampede.followers.is_empty()
 }
 
+test "a freeze frame is as long for a bluffer who copies by name as for any other witness" {
+  copier = each("run when runners 1", "bluff when P0 runs, run when seconds 999")
+  players = helpers.players_with(["run when seconds 1", copier])
+  programme = direct_match(Report(1, play.play(helpers.conditions_for(1, 2), players)))
+  freezes = programme.cues.filter(cue => cue.graphic is :sight_lines(_))
+  expect freezes.map(cue => cue.span.end - cue.span.start) == [1600]
+}
+
 test "with nobody out of their deckchair, there's no inquiry" {
   players = helpers.players_with(["run when runners 1", "run when runners 1"])
   report = Report(1, play.play(helpers.conditions_for(1, 2), players))

@@ -277,7 +277,23 @@ def check_plan(screen, plan, garden_count, culprit, gazes, time):
             assert any(is_inside(spot, shadow) for shadow in shadows) == is_blocked((gazes[0][0], spot))
 
 
-def check_witnesses(screen, names, culprit, follower_count):
+def copied_in(rule, runners):
+    return [name for name in runners if f"{name} runs" in re.split(" and | or ", rule)]
+
+
+def crowd(runners, rule):
+    """What a caption calls the runners whom someone with this rule followed."""
+    if len(runners) < 3:
+        return " and ".join(runners)
+    copied = copied_in(rule, runners)
+    if not copied:
+        return f"{len(runners)} neighbours"
+    others = len(runners) - len(copied)
+    *first, last = copied + [f"{others} other{'s' * (others > 1)}"] * (others > 0)
+    return f"{', '.join(first)} and {last}"
+
+
+def check_witnesses(screen, names, habits, culprit, follower_count):
     """Sight lines join the heads of those whom the caption names, and lead back to the culprit."""
     plans = {}
     for line in screen.root.iterfind(f".//{SVG}path[@stroke='#ffe600']"):
@@ -295,11 +311,13 @@ def check_witnesses(screen, names, culprit, follower_count):
         spots = [screen.feet(garden, time) for garden in range(len(names))]
         (witness,) = {spots.index(eye) for eye, _ in gazes}
         seen = [spots.index(runner) for _, runner in gazes]
-        who = " and ".join(names[each] for each in seen) if len(seen) < 3 else f"{len(seen)} neighbours"
+        runners = [names[each] for each in seen]
+        is_bluff = sets_off_to_bluff(screen, witness, track(freeze)[1][2])
+        rule = habits[names[witness]].split(", ")[0 if is_bluff else -1].split("when ", 1)[1]
         deeds = {deed(screen, runner, time) for runner in seen}
-        why = f"saw {who} {deeds.pop() if len(deeds) == 1 else 'on the move'}"
-        if sets_off_to_bluff(screen, witness, track(freeze)[1][2]):
-            why = "strolled out with an empty basket"
+        why = f"saw {crowd(runners, rule)} {deeds.pop() if len(deeds) == 1 else 'on the move'}"
+        if is_bluff:
+            why = f"{why}, and " * bool(copied_in(rule, runners)) + "strolled out with an empty basket"
         assert screen.caption(time) == f"Freeze it there! {names[witness]} {why}.", (screen.caption(time), why)
         for runner in seen:
             assert not is_behind_sheet(screen, screen.feet(witness, time), screen.feet(runner, time), time)
@@ -364,7 +382,7 @@ def check_form(screen, garden, name, row, totals, lost, captions):
     assert why.startswith(f"{name} ") and why.endswith(f", and ran at {row[6]} on '{row[7]}'.")
     saw = [] if row[8] == "-" else row[8].split(", ")
     assert why.startswith(f"{name} saw ") == bool(saw)
-    assert (" and ".join(saw) if len(saw) < 3 else f"{len(saw)} neighbours") in why
+    assert crowd(saw, row[7]) in why
 
 
 def check(*arguments):
@@ -424,7 +442,8 @@ def check(*arguments):
     check_ring(screen, culprit)
     check_slow_motion(screen, culprit, names[culprit])
     check_clouds(screen, names)
-    check_witnesses(screen, names, culprit, int(followers[1]) if followers else 0)
+    habits = {row[1]: row[-1] for row in league}
+    check_witnesses(screen, names, habits, culprit, int(followers[1]) if followers else 0)
 
     captions = {screen.caption(step / 200) for step in range(200)}
     assert f"The verdict: {verdict}" in captions
@@ -467,3 +486,9 @@ assert "washout" in check("--seed", "275", "--storms", "17", "--watch", "116", "
 # A followed neighbour is marked in the highlight too, and whether or not they ever run.
 check("--storms", "2", "-e", "Gran: run when clouds 7 and runners 1 or drops 1", "--follow", "gran")
 check("--storms", "1", "-e", "<Rip>: bluff when seconds 3, run when drops 14", "--follow", "<rip>", "--watch", "worst")
+
+# Someone who copies by name is filmed following that neighbour: on a bluff, in a crowd, or never.
+for rule in ("bluff when mrs nimbus runs, run when clouds 7", "run when SLY SID runs", "run when Dot runs and runners 3"):
+    check("--storms", "1", "-e", f"Len: {rule}", "--follow", "Len", "--watch", "1")
+    assert any("".join(each.itertext()).startswith("Freeze it there! Len saw ") for each in Screen("cup.svg").marked["caption"])
+check("--storms", "1", "-e", "Vi: run when <len> runs", "-e", "<Len>: run when Vi runs", "--follow", "Vi")
