@@ -101,6 +101,7 @@ fn decide(rule: Rule, players: [Entrant], view: View, is_bluff: Bool) -> Decisio
 
   alone = Senses { clouds: view.clouds, drops: view.drops, seconds: view.seconds }
   if rule.reason(alone) is some(reason) { return Decision { is_bluff, reason, followed: [] } }
+  if view.runners.is_empty() { return none }  // as it is in most moments
   runners = view.runners.map(garden => players[garden].name[..])
   reason = try rule.reason(Senses { ..alone, runners })
   followed = view.runners.filter(garden => reason.any(each => each.heeds(players[garden].name)))

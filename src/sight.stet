@@ -32,6 +32,7 @@ pub fn hanging_sheets(gardens: [Garden], neighbours: [Neighbour]) -> List<Segmen
   }
 
   var sheets = List<Segment>()
+  sheets.reserve(2 * gardens.size)  // A wash has two.
   for index, garden in gardens {
     for at, item in neighbours[index].items {
       if item.kind == :sheet and item.place == :line { sheets.push(garden.pegs[at].span) }
