@@ -99,6 +99,16 @@ fn decide(rule: Rule, players: [Entrant], view: View, is_bluff: Bool) -> Decisio
     made.is_bluff == is_bluff and made.is_due_to(rule, players, view)
   }
 
+  // Someone who only went because of others never passes for having started it, and has followed
+  // each neighbour whom their reason names.
+  claim if result is some(made) and not fires_with(rule, players, view, []) {
+    not made.followed.is_empty() and every trigger in made.reason {
+      if trigger is :runs(name) {
+        any garden in made.followed { has_garden(players, name, garden) }
+      }
+    }
+  }
+
   alone = Senses { clouds: view.clouds, drops: view.drops, seconds: view.seconds }
   if rule.reason(alone) is some(reason) { return Decision { is_bluff, reason, followed: [] } }
   if view.runners.is_empty() { return none }  // as it is in most moments

@@ -19,8 +19,24 @@ pub fn find(field: [Entrant], name: Str) -> Int? {
   field.find_where(entrant => name_key(entrant.name) == name_key(name))
 }
 
+spec fn is_anothers(name: Str, field: [Entrant], copier: Int) -> Bool {
+  any at, entrant in field { at != copier and entrant.name == name }
+}
+
+spec fn names_only_others(rule: Rule, field: [Entrant], copier: Int) -> Bool {
+  every group in rule.groups {
+    every trigger in group {
+      if trigger is :runs(name) { is_anothers(name, field, copier) }
+    }
+  }
+}
+
 // Returns the league's spelling of a name that was typed in this entrant's habit.
 fn copied_name(field: [Entrant], copier: Int, typed: Str) -> Text {
+  claim if succeeds {
+    is_anothers(result, field, copier) and name_key(result) == name_key(typed)
+  }
+
   refusal = "{field[copier].name} can't copy '{typed}'"
   copied = find(field, typed)
     else fail BadEntry { problem: "{refusal}: nobody of that name lives on the terrace" }
@@ -33,6 +49,8 @@ fn copied_name(field: [Entrant], copier: Int, typed: Str) -> Text {
 }
 
 fn with_league_names(rule: Rule, field: [Entrant], copier: Int) -> Rule {
+  claim if succeeds { names_only_others(result, field, copier) }
+
   Rule {
     groups: rule.groups.map(group => group.map(trigger => {
       if trigger is :runs(typed) { :runs(copied_name(field, copier, typed)) } else { trigger }
@@ -41,6 +59,20 @@ fn with_league_names(rule: Rule, field: [Entrant], copier: Int) -> Rule {
 }
 
 pub fn field_with(entries: [Text]) -> List<Entrant> {
+  // A name in a habit belongs to exactly one neighbour, and never to the habit's owner.
+  claim if succeeds {
+    every at, entrant in result {
+      names_only_others(entrant.habit.run, result, at)
+        and names_only_others(entrant.habit.bluff, result, at)
+    }
+  }
+
+  claim if succeeds {
+    every at in 0..result.size {
+      every other in 0..at { result[other].name != result[at].name }
+    }
+  }
+
   var field = List<Entrant>(), names = Set<Text>()
   for entry in regulars + entries {
     entrant = habits.parse_entrant(entry) catch bad {
