@@ -47,9 +47,10 @@
   the first four followers.
 - Whom they followed goes by the `or` part that sent them: every runner in sight if it has
   `runners N`, and otherwise just those whom it names. A bluff's captions say whom the bluffer saw
-  only if that part names someone.
-- `NAME runs` takes a regular or any other entrant, even a later one. Names are compared as entries'
-  are, and shown as the league has them. An unknown name, or the entry's own, is a wrong entry.
+  only if that part names someone. A caption counts three or more runners, but still names any who
+  were copied, as in "saw Dot and 2 others".
+- A name in a trigger is compared as entries' are, and shown as the league has it. An unknown name, or
+  the entry's own, is a wrong entry.
 - In the league, wins separate those who are level on points, and after that they share a position.
   "Soaked" counts the items that the rain got, unless they ended up in the pool, and "Stampedes" the
   matches in which they were the culprit and were followed.
