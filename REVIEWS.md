@@ -33,3 +33,43 @@ For the owner to decide. README.md or NOTES.md gives each of the first four:
 5. **The film's text can be too small to read.** A habit of 115 characters is drawn under 3 units high
    on the scoreboard, and under 5 in the league. With 40 neighbours in a window 1,440 pixels wide,
    the whole film is a strip 150 high, and its captions are under 5.
+
+## 2027-01-07, at 0c631e0
+One small bug, in the captions. No wrong score was found.
+
+**A caption can announce a leader who has already lost the lead.**
+- Input: `--seed 131`, from 30.2 to 33.3 s into the film, which is 20.7 to 22.9 on the match clock.
+- Right answer: nobody is said to be in front who isn't when it's said. SPEC.md has the replay match
+  the scored result, and NOTES.md's rule 4 has the film show what was scored. Bald Derek leads for
+  the whole of that time.
+- What it did: Peg says "And now Sly Sid is in front! Bald Derek has been hung out to dry." The
+  scoreboard above it has the crown on Derek, who leads by 2150 to 2146 as the caption appears, and
+  by 963 to 0 as it goes. Sid last led at 20.1. Seen in Chromium.
+- How often: in the highlights of seeds 1 to 300, 8 of the 411 captions about the lead name someone
+  who isn't ahead when they appear. Three stay wrong until they go: seeds 131, 148 (at 32.4 s) and
+  191 (at 30.5 s).
+
+Tried, on the built program, where the last review didn't look:
+- 10 films stepped through in Chromium, some on a later loop. Each item was scored from what the
+  browser showed, and agreed with the scoreboard at every moment and with what was printed. No text
+  overran its room, with wide, Japanese and Hebrew names among them.
+- The captions about the lead, getting home and losing the lot, against the picture, in 300 films.
+- 60 seasons each of: twins, who score alike garden by garden; more neighbours, who change no points
+  of someone who watches nobody; reordered rules, which score the same; and more storms, which leave
+  the earlier matches alone. No storm was repeated among 1,700 from 85 seeds, the extremes included.
+- Noncharacters, bytes that aren't UTF-8 and other alphabets' capitals in names. Repeated, joined and
+  empty options. A closed standard output, and a save cut short, which leaves the old film whole.
+- 8,000 storms with `--follow`, which took 15 s and 51 MB, and grew in proportion.
+- Not on the program, but on a Python copy of its steps: a careful runner's way between the door and
+  every peg, and the way home after a fall, for every place that the pool can be. Nobody gets stuck.
+
+For the owner to decide:
+1. **The inquiry blames a pigeon that's out of shot.** With `--seed 41`, at 36.5 s, Les says "Watch
+   this, Peg. Bald Derek mistook a pigeon's offering for rain", and the camera has closed in below
+   the bird. It was so in all six such inquiries among the 300. A blamed cloud is kept in shot.
+2. **A pigeon can be reported as "a drop".** NOTES.md counts it as one, but the pundits name it only
+   if it lands in the very moment of the run. With `-e "Gran: run when drops 1 and seconds 12"
+   --follow Gran --watch 4`, she "felt a drop, and ran at 12.0", and only the pigeon's has fallen.
+3. **Names are matched wrongly in two corners.** Turkish capitals make a new name, so `İpek` and
+   `ipek` can both be entered, though NOTES.md says that case doesn't count. The flags of England and
+   Scotland count as the same, so `--follow` with one finds the neighbour who has the other.
