@@ -632,3 +632,220 @@ test "two entrants can wait for each other, and both get soaked" with scenarios 
 
   with_tool(() => { expect run_command(arguments) == CommandResult { stdout } })
 }
+
+test "the inquiry doesn't blame someone whom a copier didn't need" with scenarios {
+  rule = each("Bald Derek runs", "Bald Derek runs and runners 1")
+  with_tool(() => {
+    lines = run_command("-e 'Gran: run when {rule}' --follow Gran --watch 81").stdout.lines()
+    expect lines.has("INQUIRY: Bald Derek started it, and 2 neighbours followed.")
+    row = lines.first_where(line => line.trim().starts_with("81 ")) else ""
+    expect row.ends_with("{rule}  Bald Derek")
+  })
+}
+
+test "a named neighbour who meets the count is the only one followed" with scenarios {
+  arguments =
+    "--seed 2 --storms 1 -e 'Gran: run when Bald Derek runs and runners 1' --follow Gran --watch 4"
+  stdout = """
+    THE BACK GARDEN LAUNDRY CUP, after 1 storm
+
+    #  Neighbour     Points  Played  Won  Soaked  Splashes  Stampedes  Habit
+    1  Mrs Nimbus    11,106       8    3       0         0          4  run carefully when clouds 7
+    2  Auntie Pru     7,996       8    1       0         6          0  run when clouds 6 and runners 1
+    3  Nervous Nell   6,179       8    2      13         6          0  run when runners 1
+    4  The Major      5,894       8    1      16         6          2  run when seconds 15 or runners 3
+    5  Dot            3,542       8    1      21         6          0  run when runners 2
+    6  Bald Derek     1,574       8    0      31         6          1  run when drops 1
+    7  Gran           1,073       8    0      32         6          0  run when Bald Derek runs and runners 1
+    8  Sly Sid            0       8    0      35         6          1  bluff when clouds 5, run when drops 2
+
+    REPLAY: Match 4 of 8, with 1 lead change
+
+    Garden  Neighbour     Points  Washing
+         1  Dot                0  shirt rain, pants rain, sock rain, sock rain, sheet rain, sheet pool
+         2  Gran               0  sock rain, sock rain, shirt rain, sheet rain, sheet rain, pants rain
+         3  Nervous Nell       0  pants rain, shirt rain, sheet rain, sock rain, sheet pool, sock pool
+         4  The Major          0  sheet rain, sheet rain, pants rain, shirt pool, sock pool, sock pool
+         5  Bald Derek         0  sock rain, sheet rain, pants rain, sock rain, sheet pool, shirt pool
+         6  Sly Sid            0  sock rain, sheet rain, shirt rain, sock rain, pants rain, sheet rain
+         7  Auntie Pru       731  pants 116, sheet 363, shirt 252, sheet pool, sock pool, sock pool
+         8  Mrs Nimbus      1687  shirt 252, sock 130, sock 133, sheet 414, sheet 564, pants 194
+
+    INQUIRY: Bald Derek started it, and 2 neighbours followed.
+
+    FORM: Gran
+
+    Match  Garden  Place  Points   Rain  Pool   Ran  Because                        Saw
+        1       5     =5       0  2,386     0  19.4  Bald Derek runs and runners 1  Bald Derek
+        2       4     =5       0  2,330     0  19.4  Bald Derek runs and runners 1  Bald Derek
+        3       3     =6       0  2,252     0  19.4  Bald Derek runs and runners 1  Bald Derek
+        4       2     =3       0  2,210     0  18.7  Bald Derek runs and runners 1  Bald Derek
+        5       1     =5       0  2,156     0  17.6  Bald Derek runs and runners 1  Bald Derek
+        6       8     =4       0  1,523   917  19.7  Bald Derek runs and runners 1  Bald Derek
+        7       7      3   1,073      0   951  15.9  Bald Derek runs and runners 1  Bald Derek
+        8       6     =6       0  2,543     0  21.0  Bald Derek runs and runners 1  Bald Derek
+
+    Because                        Matches  Won  Points    Rain   Pool  Average
+    Bald Derek runs and runners 1        8    0   1,073  15,400  1,868      134
+    never                                0    0       0       0      0        -
+    all                                  8    0   1,073  15,400  1,868      134
+
+    """
+
+  with_tool(() => { expect run_command(arguments) == CommandResult { stdout } })
+}
+
+test "two named neighbours meet a count of two" with scenarios {
+  arguments = "--seed 4 --storms 1 -e 'Gran: run when runners 2 and Sly Sid runs and Nervous Nell runs or clouds 9' --follow Gran --watch 1"
+  stdout = """
+    THE BACK GARDEN LAUNDRY CUP, after 1 storm
+
+    #  Neighbour     Points  Played  Won  Soaked  Splashes  Stampedes  Habit
+    1  Mrs Nimbus    14,471       8    3       0         0          2  run carefully when clouds 7
+    2  Bald Derek    12,058       8    0       0         5          0  run when drops 1
+    3  Gran          11,863       8    2       0         5          0  run when runners 2 and Sly Sid runs and Nervous Nell runs or clouds 9
+    4  Sly Sid       10,915       8    2       7         5          6  bluff when clouds 5, run when drops 2
+    5  The Major     10,294       8    0       0         5          0  run when seconds 15 or runners 3
+    6  Dot            7,781       8    1       8         4          0  run when runners 2
+    7  Nervous Nell   6,394       8    0       3         5          0  run when runners 1
+    8  Auntie Pru     4,825       8    0       6         5          0  run when clouds 6 and runners 1
+
+    REPLAY: Match 1 of 8, with 1 lead change
+
+    Garden  Neighbour     Points  Washing
+         1  Nervous Nell    1011  shirt 238, pants 123, sock 126, sheet 390, sock 134, sheet pool
+         2  Mrs Nimbus      1637  pants 115, sock 119, sheet 372, sock 129, sheet 534, shirt 368
+         3  Dot              780  sock 125, shirt 256, sheet 399, sheet pool, sock pool, pants pool
+         4  The Major       1103  shirt 260, pants 134, sock 137, sock 140, sheet 432, sheet pool
+         5  Gran            2091  sock 180, shirt 366, sheet 564, sheet 582, sock 198, pants 201
+         6  Bald Derek      1623  sock 195, sock 198, sheet 606, sheet 624, shirt pool, pants pool
+         7  Auntie Pru      1186  sheet rain, sock 227, sheet rain, pants 236, shirt 480, sock 243
+         8  Sly Sid          444  sheet rain, shirt 444, sock rain, sheet pool, pants pool, sock pool
+
+    INQUIRY: Mrs Nimbus started it, and 3 neighbours followed.
+
+    FORM: Gran
+
+    Match  Garden  Place  Points  Rain   Pool   Ran  Because                                           Saw
+        1       5      1   2,091     0      0  16.4  clouds 9                                          -
+        2       4      5   1,415     0    567  15.6  clouds 9                                          -
+        3       3      7   1,002     0    891  14.8  clouds 9                                          -
+        4       2      3   1,814     0      0  14.0  clouds 9                                          -
+        5       1      7     539     0    237   4.6  runners 2 and Sly Sid runs and Nervous Nell runs  Sly Sid, Nervous Nell
+        6       8      4   1,230     0  1,083  18.8  clouds 9                                          -
+        7       7      1   2,229     0      0  18.0  clouds 9                                          -
+        8       6      2   1,543     0    613  17.1  clouds 9                                          -
+
+    Because                                           Matches  Won  Points  Rain   Pool  Average
+    runners 2 and Sly Sid runs and Nervous Nell runs        1    0     539     0    237      539
+    clouds 9                                                7    2  11,324     0  3,154    1,617
+    never                                                   0    0       0     0      0        -
+    all                                                     8    2  11,863     0  3,391    1,482
+
+    """
+
+  with_tool(() => { expect run_command(arguments) == CommandResult { stdout } })
+}
+
+test "a bluff follows just the named neighbour who meets its count" with scenarios {
+  arguments = "--seed 1 --storms 1 -e 'Gran: bluff when Mrs Nimbus runs and runners 1, run when drops 2' --follow Gran --watch 2"
+  stdout = """
+    THE BACK GARDEN LAUNDRY CUP, after 1 storm
+
+    #  Neighbour     Points  Played  Won  Soaked  Splashes  Stampedes  Habit
+    1  The Major     13,166       8    1       0         4          1  run when seconds 15 or runners 3
+    2  Bald Derek    12,687       8    1       1         4          0  run when drops 1
+    3  Mrs Nimbus    11,798       8    0      12         0          1  run carefully when clouds 7
+    4  Nervous Nell  11,189       8    0       6         4          0  run when runners 1
+    5  Gran          10,929       8    2       9         4          0  bluff when Mrs Nimbus runs and runners 1, run when drops 2
+    6  Auntie Pru    10,160       8    1       7         4          0  run when clouds 6 and runners 1
+    7  Dot            9,311       8    2      15         3          0  run when runners 2
+    8  Sly Sid        8,916       8    1      14         4          6  bluff when clouds 5, run when drops 2
+
+    REPLAY: Match 2 of 8, with 1 lead change
+
+    Garden  Neighbour     Points  Washing
+         1  Auntie Pru      1433  pants 119, shirt 246, sheet 384, sock 132, sock 135, sheet 417
+         2  Bald Derek       930  pants 73, shirt 154, sock 80, sock 83, sheet 261, sheet 279
+         3  The Major       1352  sheet 492, sheet 510, shirt 350, sock pool, sock pool, pants pool
+         4  Mrs Nimbus      1225  sock 167, sheet 516, pants 178, shirt 364, sheet rain, sock rain
+         5  Gran            2292  sheet 597, pants 204, sock 207, sheet 633, shirt 432, sock 219
+         6  Dot             1544  sheet 564, shirt 386, sheet 594, pants pool, sock pool, sock pool
+         7  Nervous Nell    1505  sheet 546, pants 187, sock 190, sheet 582, sock pool, shirt pool
+         8  Sly Sid          465  pants 231, sock 234, sheet rain, sock rain, shirt rain, sheet pool
+
+    INQUIRY: Sly Sid started it with an empty basket, and 2 neighbours followed.
+
+    FORM: Gran
+
+    Match  Garden  Place  Points   Rain  Pool   Ran  Because  Saw
+        1       6      8       0  1,784   708  20.6  drops 2  -
+        2       5      1   2,292      0     0  19.1  drops 2  -
+        3       4      1   2,345      0     0  19.1  drops 2  -
+        4       3      7     402  1,158   621  17.6  drops 2  -
+        5       2      3   2,041      0     0  16.7  drops 2  -
+        6       1      3   1,781    378     0  17.0  drops 2  -
+        7       8      3   1,839      0   723  21.7  drops 2  -
+        8       7      7     229  1,612   726  21.3  drops 2  -
+
+    Because  Matches  Won  Points   Rain   Pool  Average
+    drops 2        8    2  10,929  4,932  2,778    1,366
+    never          0    0       0      0      0        -
+    all            8    2  10,929  4,932  2,778    1,366
+
+    """
+
+  with_tool(() => { expect run_command(arguments) == CommandResult { stdout } })
+}
+
+test "a name that is written twice counts once, and the highest count has to be met"
+    with scenarios {
+  arguments = "--seed 1 --storms 1 -e 'Gran: run when Dot runs and dot runs and runners 1 and runners 2' --follow Gran --watch 1"
+  stdout = """
+    THE BACK GARDEN LAUNDRY CUP, after 1 storm
+
+    #  Neighbour     Points  Played  Won  Soaked  Splashes  Stampedes  Habit
+    1  The Major     13,166       8    1       0         4          2  run when seconds 15 or runners 3
+    2  Bald Derek    12,687       8    1       1         4          0  run when drops 1
+    3  Mrs Nimbus    11,798       8    0      12         0          0  run carefully when clouds 7
+    4  Nervous Nell  11,317       8    0       6         4          0  run when runners 1
+    5  Auntie Pru    10,160       8    2       7         4          0  run when clouds 6 and runners 1
+    6  Sly Sid        8,916       8    1      14         4          6  bluff when clouds 5, run when drops 2
+    7  Dot            8,862       8    1      16         3          0  run when runners 2
+    8  Gran           5,981       8    2      27         2          0  run when Dot runs and Dot runs and runners 1 and runners 2
+
+    REPLAY: Match 1 of 8, with 2 lead changes
+
+    Garden  Neighbour     Points  Washing
+         1  Sly Sid         1781  pants 185, shirt rain, sheet 582, sock 198, sock 201, sheet 615
+         2  Auntie Pru      1513  pants 126, shirt 260, sock 133, sock 136, sheet 420, sheet 438
+         3  Bald Derek       584  sheet 204, sheet 222, shirt 158, sock pool, sock pool, pants pool
+         4  The Major       1949  sock 166, sheet 510, pants 175, shirt 358, sheet 552, sock 188
+         5  Mrs Nimbus      1649  sheet 507, pants 175, sock 179, sheet 552, shirt rain, sock 236
+         6  Gran            1608  sheet 588, shirt 402, sheet 618, pants pool, sock pool, sock pool
+         7  Dot             1569  sheet 570, pants 195, sock 198, sheet 606, sock pool, shirt pool
+         8  Nervous Nell    1711  pants 206, sock 209, sheet 639, sock 217, shirt 440, sheet pool
+
+    INQUIRY: The Major started it, and 3 neighbours followed.
+
+    FORM: Gran
+
+    Match  Garden  Place  Points   Rain  Pool   Ran  Because                                            Saw
+        1       6      5   1,608      0   642  18.2  Dot runs and Dot runs and runners 1 and runners 2  Sly Sid, The Major, Mrs Nimbus, Dot
+        2       5      1   2,226      0     0  18.0  Dot runs and Dot runs and runners 1 and runners 2  The Major, Mrs Nimbus, Dot
+        3       4      1   2,147      0     0  16.8  Dot runs and Dot runs and runners 1 and runners 2  Dot, Nervous Nell
+        4       3     =7       0  1,632   648  18.5  Dot runs and Dot runs and runners 1 and runners 2  Dot, Nervous Nell
+        5       2     =7       0  2,459     0  19.7  Dot runs and Dot runs and runners 1 and runners 2  Dot, Nervous Nell, Sly Sid
+        6       1      8       0  2,368     0  18.9  Dot runs and Dot runs and runners 1 and runners 2  Dot, Auntie Pru, The Major
+        7       8     =6       0  3,029     0     -  never                                              -
+        8       7     =7       0  2,944     0     -  never                                              -
+
+    Because                                            Matches  Won  Points    Rain   Pool  Average
+    Dot runs and Dot runs and runners 1 and runners 2        6    2   5,981   6,459  1,290      996
+    never                                                    2    0       0   5,973      0        0
+    all                                                      8    2   5,981  12,432  1,290      747
+
+    """
+
+  with_tool(() => { expect run_command(arguments) == CommandResult { stdout } })
+}
