@@ -72,25 +72,23 @@ spec fn fires(rule: Rule, players: [Entrant], view: View) -> Bool {
   fires_with(rule, players, view, view.runners)
 }
 
-// Whether these triggers count runners, or name the one in this garden.
-spec fn waits_for(group: [Trigger], players: [Entrant], garden: Int) -> Bool {
-  any trigger in group {
-    trigger is :at_least(:runners, _)
-      or (trigger is :runs(name) and has_garden(players, name, garden))
-  }
+spec fn is_named(group: [Trigger], players: [Entrant], garden: Int) -> Bool {
+  any trigger in group { trigger is :runs(name) and has_garden(players, name, garden) }
 }
 
-// A part of the rule holds. The runners whom it waits for get the blame, just if the rule wouldn't
-// have fired without them.
+// A part of the rule holds. Nobody gets the blame if the rule would have fired with nobody in
+// sight, and nobody else does if that part would have held with just those whom it names.
 spec fn Decision.is_due_to(self, rule: Rule, players: [Entrant], view: View) -> Bool {
+  named = view.runners.filter(garden => is_named(@reason, players, garden))
   rule.groups.has(@reason)
     and holds_with(@reason, players, view, view.runners)
-    and @followed
-      == if fires_with(rule, players, view, []) {
-        []
-      } else {
-        view.runners.filter(garden => waits_for(@reason, players, garden))
-      }
+    and if fires_with(rule, players, view, []) {
+      @followed.is_empty()
+    } else if holds_with(@reason, players, view, named) {
+      @followed == named
+    } else {
+      @followed == view.runners
+    }
 }
 
 fn decide(rule: Rule, players: [Entrant], view: View, is_bluff: Bool) -> Decision? {
@@ -108,6 +106,9 @@ fn decide(rule: Rule, players: [Entrant], view: View, is_bluff: Bool) -> Decisio
       }
     }
   }
+
+  // Those who get the blame would have been enough to send them.
+  claim if result is some(made) { holds_with(made.reason, players, view, made.followed) }
 
   alone = Senses { clouds: view.clouds, drops: view.drops, seconds: view.seconds }
   if rule.reason(alone) is some(reason) { return Decision { is_bluff, reason, followed: [] } }

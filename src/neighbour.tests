@@ -123,6 +123,31 @@ test "a part that counts runners too has followed them all" {
   expect decide(rule, players, View { runners: [0, 1] }, false)?.followed == [0, 1]
 }
 
+type Player = Int where 0 <= it < 5
+type Count = Int where 1 <= it <= 5
+
+test "names that are enough for every count are all that's followed" (
+  copied: List<Player>,
+  count: Count,
+  other_count: Count?,
+  bystanders: List<Player>,
+  is_bluff: Bool,
+) {
+  counts = [count, other_count else count]
+  group = counts.map(level => Trigger.at_least(:runners, level))
+    + copied.map(garden => Trigger.runs("P{garden}"))
+  named = Set.of(copied.map(garden => Int(garden))).keys().sorted()
+  runners = Set.of(named + bystanders.map(garden => Int(garden))).keys().sorted()
+  followed = decide(Rule { groups: [group] }, players, View { runners }, is_bluff)?.followed
+  if counts.all(level => level <= named.size) {
+    expect followed == named
+  } else if counts.all(level => level <= runners.size) {
+    expect followed == runners
+  } else {
+    expect followed is none
+  }
+}
+
 test "a fall spills the top of the armful and no more" {
   var items = washing.wash.map(kind => Item(kind))
   for edit item in items { item.snatch() }
