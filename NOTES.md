@@ -1,10 +1,9 @@
 # Notes
 
 ## Open questions about the spec
-- Should `NAME runs` hold while a sheet hides that neighbour? The ticket doesn't mention sight, but
-  rule 2 does, so it holds only while they can be seen.
-- Whom has someone followed on `Dot runs and runners 2`? For now it's every runner in sight, Dot
-  among them, as it is for `runners 2` alone.
+- Whom has someone followed on `runners 2 or Dot runs`, if both parts hold at once? Dot alone would
+  have sent them, but rule 11 is read as being about the `or` part that did. That's the first, so
+  it's every runner in sight.
 
 ## Rules that must always hold
 1. My washing earns points for every moment that it hangs dry, and an item that gets wet is worth
@@ -21,6 +20,7 @@
    their totals agree with the league.
 9. Following or watching changes no match and no league row.
 10. A name in my rule means the same neighbour in every match, whichever garden they have.
+11. Someone whose rule needed only the neighbours that it names has followed nobody else.
 
 ## Other rules
 - The rain costs points item by item, so a sheet that's indoors keeps its own when a sock is soaked.
@@ -45,10 +45,11 @@
   is whoever drew out the most neighbours, directly or through others, and then the earliest, and
   then the furthest upwind. A bluff and the bluffer's real run are judged separately. The film shows
   the first four followers.
-- Whom they followed goes by the `or` part that sent them: every runner in sight if it has
-  `runners N`, and otherwise just those whom it names. A bluff's captions say whom the bluffer saw
-  only if that part names someone. A caption counts three or more runners, but still names any who
-  were copied, as in "saw Dot and 2 others".
+- Whom they followed goes by the `or` part that sent them, on a run or a bluff. It's just those whom
+  it names, if they're enough to meet every `runners N` in it, and otherwise every runner in sight. A
+  name that's written twice counts once.
+- A bluff's captions say whom the bluffer saw only if that part names someone. A caption counts three
+  or more runners, but still names any who were copied, as in "saw Dot and 2 others".
 - A name in a trigger is compared as entries' are, and shown as the league has it. An unknown name, or
   the entry's own, is a wrong entry.
 - In the league, wins separate those who are level on points, and after that they share a position.

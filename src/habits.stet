@@ -35,14 +35,6 @@ pub fn Trigger.fires(self, senses: Senses) -> Bool {
   }
 }
 
-// Whether it's waiting for this runner, by name or as one of a number.
-pub fn Trigger.heeds(self, runner: Str) -> Bool {
-  match self {
-    :at_least(sense, _) => sense == :runners
-    :runs(name) => name == runner
-  }
-}
-
 fn Trigger.text(self) -> Text {
   match self {
     :at_least(sense, level) => "{sense.name} {level}"

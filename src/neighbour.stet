@@ -42,8 +42,8 @@ pub fn routes_of(garden: Garden) -> Routes {
   Routes { door: garden.door, deckchair: garden.deckchair, pegs: garden.pegs }
 }
 
-// Why someone set off. `followed` has the gardens of the runners in sight whom that reason heeds,
-// and is empty if they'd have gone without seeing anyone.
+// Why someone set off. `followed` has the gardens of the runners whom that reason names, or of all
+// in sight if those weren't enough. It's empty if they'd have gone without seeing anyone.
 pub data Decision { is_bluff: Bool, reason: List<Trigger>, followed: List<Int> }
 
 // Whether these triggers all hold for someone with this view, if those gardens' runners were in
@@ -115,8 +115,12 @@ fn decide(rule: Rule, players: [Entrant], view: View, is_bluff: Bool) -> Decisio
   if view.runners.is_empty() { return none }  // as it is in most moments
   runners = view.runners.map(garden => players[garden].name[..])
   reason = try rule.reason(Senses { ..alone, runners })
-  followed = view.runners.filter(garden => reason.any(each => each.heeds(players[garden].name)))
-  Decision { is_bluff, reason, followed }
+
+  // If those whom it names meet its counts too, the others in sight made no difference.
+  named = view.runners.filter(garden => reason.has(:runs(players[garden].name)))
+  names = named.map(garden => players[garden].name[..])
+  are_enough = reason.all(trigger => trigger.fires(Senses { ..alone, runners: names }))
+  Decision { is_bluff, reason, followed: if are_enough { named } else { view.runners } }
 }
 
 pub data Neighbour {

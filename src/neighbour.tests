@@ -117,7 +117,7 @@ test "someone who waits for a neighbour has followed them, and not the others in
   expect decide(rule, players, View { runners: [4], drops: 1 }, false)?.followed == []
 }
 
-test "a part that counts runners too has followed them all" {
+test "a part that counts more runners than it names has followed them all" {
   rule = Rule { groups: [[:runs("P1"), :at_least(:runners, 2)]] }
   expect decide(rule, players, View { runners: [0, 2] }, false) is none
   expect decide(rule, players, View { runners: [0, 1] }, false)?.followed == [0, 1]

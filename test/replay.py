@@ -491,4 +491,5 @@ check("--storms", "1", "-e", "<Rip>: bluff when seconds 3, run when drops 14", "
 for rule in ("bluff when mrs nimbus runs, run when clouds 7", "run when SLY SID runs", "run when Dot runs and runners 3"):
     check("--storms", "1", "-e", f"Len: {rule}", "--follow", "Len", "--watch", "1")
     assert any("".join(each.itertext()).startswith("Freeze it there! Len saw ") for each in Screen("cup.svg").marked["caption"])
+check("-e", "Gran: run when Bald Derek runs and runners 1", "--follow", "Gran", "--watch", "81")
 check("--storms", "1", "-e", "Vi: run when <len> runs", "-e", "<Len>: run when Vi runs", "--follow", "Vi")
