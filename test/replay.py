@@ -192,6 +192,19 @@ def check_clouds(screen, names):
             assert any(is_seen_over(puff, garden, time) for time in times for cloud in clouds for puff in cloud)
 
 
+def check_leaders(screen, names):
+    """Whoever is named first in a caption about the lead has the crown as it appears. Returns how
+    many such captions there are."""
+    calls = [each for each in screen.marked["caption"] if re.search("lead|in front", "".join(each.itertext()))]
+    for caption in calls:
+        appears = track(screen.parents[caption])[1][1]
+        words = screen.caption(appears)
+        crowned = [name for garden, name in enumerate(names) if screen.visible(f"g{garden}-leads", appears)]
+        named = re.search("|".join(re.escape(name) for name in sorted(names, key=len, reverse=True)), words)
+        assert crowned == [named[0]], (words, crowned)
+    return len(calls)
+
+
 def is_behind_sheet(screen, eye, other, time):
     """Whether the way from one pair of feet to another passes under a sheet that's on screen."""
     for mark in screen.marked:
@@ -385,12 +398,17 @@ def check_form(screen, garden, name, row, totals, lost, captions):
     assert crowd(saw, row[7]) in why
 
 
-def check(*arguments):
+def film(*arguments):
+    """What the command prints, and the film that it saves."""
     command = [os.environ["PROGRAM"], "-o", "cup.svg", *arguments]
     printed = subprocess.run(command, check=True, capture_output=True, encoding="utf-8").stdout
+    return printed, Screen("cup.svg")
+
+
+def check(*arguments):
+    printed, screen = film(*arguments)
     sections = printed.split("\n\n")
     league, rows = table(sections[1]), table(sections[3])
-    screen = Screen("cup.svg")
     gardens, pegs = range(len(rows)), range(6)
 
     points = [[0 for _ in pegs] for _ in gardens]
@@ -442,6 +460,7 @@ def check(*arguments):
     check_ring(screen, culprit)
     check_slow_motion(screen, culprit, names[culprit])
     check_clouds(screen, names)
+    check_leaders(screen, names)
     habits = {row[1]: row[-1] for row in league}
     check_witnesses(screen, names, habits, culprit, int(followers[1]) if followers else 0)
 
@@ -493,3 +512,11 @@ for rule in ("bluff when mrs nimbus runs, run when clouds 7", "run when SLY SID 
     assert any("".join(each.itertext()).startswith("Freeze it there! Len saw ") for each in Screen("cup.svg").marked["caption"])
 check("-e", "Gran: run when Bald Derek runs and runners 1", "--follow", "Gran", "--watch", "81")
 check("--storms", "1", "-e", "Vi: run when <len> runs", "-e", "<Len>: run when Vi runs", "--follow", "Vi")
+
+# It takes many films to meet a lead that's gone before there's room for its caption.
+lead_calls = 0
+for seed in range(1, 201):
+    printed, screen = film("--seed", str(seed), "--storms", "4")
+    names = [row[1] for row in table(printed.split("\n\n")[3])]
+    lead_calls += check_leaders(screen, names)
+assert lead_calls > 200, "the pundits have gone quiet about the lead"
