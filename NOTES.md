@@ -21,6 +21,7 @@
 9. Following or watching changes no match and no league row.
 10. A name in my rule means the same neighbour in every match, whichever garden they have.
 11. Someone whose rule needed only the neighbours that it names has followed nobody else.
+12. No caption puts anyone in front who isn't when it appears.
 
 ## Other rules
 - The rain costs points item by item, so a sheet that's indoors keeps its own when a sock is soaked.
@@ -40,6 +41,8 @@
 - A fall in the pool costs what was piled above the eyes. The rest is held clear of the water.
 - The lead changes when someone is ahead outright who isn't the last one who was. The first lead of a
   match isn't a change, and nor is drawing level. A match that ends level has no winner.
+- A new leader is announced only at a moment when they have the crown, though the caption may outlast
+  it. A lead that's gone before there's room for its caption goes unannounced.
 - Between matches with as many lead changes, the highlight is the bigger stampede, then the earlier.
 - Someone has followed others only if their rule wouldn't have fired with nobody in sight. The culprit
   is whoever drew out the most neighbours, directly or through others, and then the earliest, and

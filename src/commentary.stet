@@ -18,7 +18,13 @@ pub data Caption { span: Span, pundit: Pundit, words: Text }
 // When remarks clash, the news that's earlier in this list wins.
 type News = start | decider | splash | lead | panic | outing | colour
 
-data Remark { moment: Int, news: News, pundit: Pundit, words: Text }
+data Remark {
+  moment: Int,
+  news: News,
+  pundit: Pundit,
+  words: Text,
+  leader: Int? = none,  // the garden that it puts in front
+}
 
 // Says what the runners whom someone followed were doing when they were seen.
 fn runners_deed(game: Match, outing: Outing) -> Str {
@@ -165,7 +171,7 @@ fn remarks(report: Report) -> List<Remark> {
     ])
 
     news: News = if index == report.lead_changes.size - 1 { :decider } else { :lead }
-    all.push(Remark { moment: change.moment, news, pundit: :peg, words })
+    all.push(Remark { moment: change.moment, news, pundit: :peg, words, leader: change.to })
   }
 
   for now in 1..=game.whistle() {
@@ -194,6 +200,12 @@ pub fn live(report: Report, reel: Film, play_span: Span) -> List<Caption> {
       start = reel.time_of(remark.moment) + delay
       is_clear = captions.all(other => (other.span.start - start).abs() >= reading_time)
       if not is_clear or start + reading_time > play_span.end { continue }
+
+      // A lead may be gone by the time that there's room to mention it.
+      if remark.leader is some(garden) and report.game.leader(reel.moment_at(start)) != garden {
+        continue
+      }
+
       span = Span { start, end: min(start + longest_showing, play_span.end) }
       captions.push(Caption { span, pundit: remark.pundit, words: remark.words })
       break

@@ -39,6 +39,11 @@ pub fn Film.time_of(self, moment: Int) -> Int {
   @beats.first_where(beat => beat.moment == moment)?.at else panic("every moment is filmed")
 }
 
+// The moment that's on screen at this time.
+pub fn Film.moment_at(self, time: Int) -> Int {
+  @beats.last_where(beat => beat.at <= time)?.moment else panic("the film starts at 0")
+}
+
 pub data Key { at: Int, x: Int, y: Int = 0 }
 
 pub table Effect | glides: Bool {

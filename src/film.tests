@@ -18,6 +18,11 @@ test "what's shown at a moment is shown each time that the film comes to it" {
   expect svg.text().contains("values='none;inline;none;inline;none' keyTimes='0;0.1;0.2;0.4;0.8'")
 }
 
+test "a moment is on screen from its beat until the next, and a cut shows the new shot" {
+  moments = [0, 99, 100, 399, 400, 799, 800, 1000].map(time => sample().moment_at(time))
+  expect moments == [0, 0, 1, 3, 1, 1, 2, 2]
+}
+
 test "what never changes isn't animated" {
   expect sample().shown("<circle/>", _ => true).text() == "<circle/>"
   expect sample().shown("<circle/>", _ => false).text() == ""
