@@ -6,8 +6,10 @@ import bisect
 import functools
 import math
 import os
+import random
 import re
 import subprocess
+import unicodedata
 import xml.etree.ElementTree as ET
 
 SVG = "{http://www.w3.org/2000/svg}"
@@ -15,6 +17,14 @@ RATES = {"sheet": 3, "shirt": 2, "pants": 1, "sock": 1}
 GARDEN_WIDTH = 180
 GARDEN_DEPTH = 280
 WET_COLOUR = "#4a6f9e"
+
+# Helvetica's letters, in thousandths of their size, in whichever of regular and bold is wider.
+LETTERS_BY_WIDTH = {
+    280: " ',./\\Iijl|", 333: "!()-:;[]`ft", 389: "*r{}", 500: '"z', 556: "0123456789#$_Jaceksvxy",
+    584: "+<=>^~", 611: "?FLTZbdghnopqu", 667: "EPSVXY", 722: "&ABCDHKNRU", 778: "GOQw", 833: "M",
+    889: "%m", 944: "W", 1015: "@",
+}
+LETTER_WIDTHS = {letter: width for width, letters in LETTERS_BY_WIDTH.items() for letter in letters}
 
 
 @functools.cache
@@ -338,6 +348,45 @@ def check_witnesses(screen, names, habits, culprit, follower_count):
         running.add(witness)
 
 
+def check_legible(lines, whole, room, top, bottom):
+    """These lines can be read, stay in their room, and say it all or else end in an ellipsis."""
+    is_one_line = [line.text for line in lines] == [whole]
+    assert is_one_line or len(whole) > 12, "there's room for all of it"
+    for line in lines:
+        size, baseline = float(line.get("font-size")), float(line.get("y"))
+        assert size >= 8, (size, whole)
+        ems = sum(LETTER_WIDTHS.get(each, 1000) for each in line.text if not unicodedata.combining(each)) / 1000
+        # Text that's left on one line is sized by an average letter, and the widest are an eighth more.
+        assert ems * size <= room * (1.13 if is_one_line else 1), (line.text, room)
+        assert top <= baseline - size * 0.75, (line.text, top)
+        top = baseline + size * 0.22
+    assert top <= bottom, (whole, bottom)
+
+    shown, wanted = "".join("".join(line.text for line in lines).split()), "".join(whole.split())
+    if shown != wanted:
+        assert shown.endswith("…") and len(shown) > 1 and wanted.startswith(shown[:-1]), (shown, whole)
+        assert not unicodedata.combining(wanted[len(shown) - 1]), "a letter has lost its accent"
+
+
+def check_lettering(screen, league, names, followed):
+    """The scoreboard and the league table have the names, habits and counts that were printed."""
+    habits = {row[1]: row[-1] for row in league}
+    for garden, name in enumerate(names):
+        (heading,) = screen.marked[f"g{garden}-name"]
+        check_legible(list(heading), name, 160, 4, 28)
+        habit = [text for text in screen.parents[heading].iter(SVG + "text") if text not in list(heading)]
+        check_legible(habit, habits[name], 172, 28, 48)
+
+    standings = screen.visible("standing", 0.999)
+    assert len(standings) == len(league)
+    for standing, (position, name, *counts, habit) in zip(standings, league):
+        edge = float(standing.find(SVG + "rect").get("height")) / 2
+        who, why, cells = (list(group.iter(SVG + "text")) for group in standing[-3:])
+        assert [text.text for text in who[:1] + cells] == [position] + counts
+        check_legible(who[1:], name, 150 if name == followed else 180, -edge, edge)
+        check_legible(why, habit, 290, -edge, edge)
+
+
 def check_stars(screen, followed, name):
     """One star marks them on the terrace, one on the scoreboard and one in the league."""
     stars = screen.root.findall(f".//{SVG}use[@href='#star']")
@@ -409,6 +458,7 @@ def check(*arguments):
     printed, screen = film(*arguments)
     sections = printed.split("\n\n")
     league, rows = table(sections[1]), table(sections[3])
+    names = [row[1] for row in rows]
     gardens, pegs = range(len(rows)), range(6)
 
     points = [[0 for _ in pegs] for _ in gardens]
@@ -447,14 +497,12 @@ def check(*arguments):
             assert is_wet or place == "indoors", "the replay ends with washing still to play for"
             fate = "pool" if place == "pool" else "rain" if is_wet else points[garden][peg]
             washing.append(f"{screen.kind(garden, peg)} {fate}")
-        name = "".join(screen.marked[f"g{garden}-name"][0].itertext())
         panel = screen.parents[screen.marked[f"g{garden}-score"][0]]
         assert screen.garden_under(panel, 0) == garden
-        assert [text.text for text in panel.iter(SVG + "text")] in ([row[1], row[-1]] for row in league)
-        assert rows[garden] == [str(garden + 1), name, str(sum(points[garden])), ", ".join(washing)]
+        assert screen.marked[f"g{garden}-name"][0] in panel
+        assert rows[garden] == [str(garden + 1), names[garden], str(sum(points[garden])), ", ".join(washing)]
     assert f"with {len(leaders) - 1} lead change" in printed
     (culprit,) = circled
-    names = [row[1] for row in rows]
     verdict = re.search(f"INQUIRY: ({re.escape(names[culprit])} (started it|went first).*)", printed)[1]
     followers = re.search(r"and (\d+) neighbours? followed", verdict)
     check_ring(screen, culprit)
@@ -473,12 +521,10 @@ def check(*arguments):
         full_time = "Full time, and it's a dead heat!" if max(totals) else "Full time, and it's a washout!"
     assert [full_time] == [caption for caption in captions if caption.startswith("Full time")]
 
-    standings = [[text.text for text in row.iter(SVG + "text")] for row in screen.visible("standing", 0.999)]
-    assert [row[:2] + row[3:] + row[2:3] for row in standings] == league
-
     name = sections[5].removeprefix("FORM: ") if "--follow" in arguments else None
     followed = names.index(name) if name else None
     check_stars(screen, followed, name)
+    check_lettering(screen, league, names, name)
     if name:
         form_row = table(sections[6])[int(sections[2].split()[2]) - 1]
         check_form(screen, followed, name, form_row, totals, lost[followed], captions)
@@ -512,6 +558,22 @@ for rule in ("bluff when mrs nimbus runs, run when clouds 7", "run when SLY SID 
     assert any("".join(each.itertext()).startswith("Freeze it there! Len saw ") for each in Screen("cup.svg").marked["caption"])
 check("-e", "Gran: run when Bald Derek runs and runners 1", "--follow", "Gran", "--watch", "81")
 check("--storms", "1", "-e", "Vi: run when <len> runs", "-e", "<Len>: run when Vi runs", "--follow", "Vi")
+
+# Names and habits of any length can be read, in any letters, however tight the league's rows are.
+check("--storms", "1", "-e", "Gran: bluff when seconds 4, run carefully when clouds 7 and runners 1 or Bald Derek runs and clouds 6 or drops 3")
+draw = random.Random(1)
+for entry_count in [1, 2, 3, 4, 5, 17] * 10:
+    entrants = {}
+    for number in range(entry_count):
+        alphabet = draw.choice(["dbg", "W@", "il", "eat", "<&'", "Щж", "洗濯", ["e\u0301", "n"]])
+        words = ["".join(draw.choices(alphabet, k=draw.choice([3, 3, 7, 12, 45]))) for _ in range(draw.randint(1, 6))]
+        triggers = ["drops 2", "clouds 7", "seconds 100", "Dot runs", *(f"{name} runs" for name in entrants)]
+        rule = "".join(draw.choice([" and ", " or "]) + draw.choice(triggers) for _ in range(draw.choice([0, 2, 3, 6, 30])))
+        entrants[" ".join(words) + str(number)] = "run when drops 1" + rule
+    followed = draw.choice(list(entrants))
+    printed, screen = film("--storms", "1", "--follow", followed, *(f"--enter={name}: {habit}" for name, habit in entrants.items()))
+    sections = printed.split("\n\n")
+    check_lettering(screen, table(sections[1]), [row[1] for row in table(sections[3])], followed)
 
 # It takes many films to meet a lead that's gone before there's room for its caption.
 lead_calls = 0
