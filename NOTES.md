@@ -72,6 +72,9 @@
 - An inquiry's freeze frames are drawn from above, with the lawn shaded wherever a sheet hid it from
   the witness, so a sight line is seen to go through its gap. When a cloud gets the blame, the camera
   stays wide enough to show it.
+- On the scoreboard and in the film's league, a name or habit shrinks to fit, but not below 8 units.
+  After that it's wrapped at 8, onto two lines on the scoreboard or as many as a league row holds, and
+  what's left is cut short with "…". It's whole when printed.
 - The SVG replaces any file of the same name. A wrong option or entry exits with 2, and output that
   can't be written with 1.
 - If the SVG goes to standard output, as with `-o /dev/stdout`, the results go to standard error.

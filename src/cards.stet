@@ -3,7 +3,7 @@ import markup
 import ./camera { stage_height }
 import ./figures
 import ./ground { Spot }
-import ./lettering { fitted }
+import ./lettering { fitted, legible }
 import ./results
 import ./scenery { prop }
 import ./season { Season, Standing }
@@ -35,14 +35,15 @@ fn league_row(played: Season, row: Standing, height: Int) -> Html {
   is_followed = garden == played.followed_garden()
   star: Html = if is_followed { prop("star", Spot { x: 129, y: 1 }) } else { "" }
   indent = if is_followed { 30 } else { 0 }
-  name = fitted(row.entrant.name, 118 + indent, 7, 21, 180 - indent)
+  most_lines = (height - 8) / lettering.line_spacing
+  name = legible(row.entrant.name, 118 + indent, 7, 21, 180 - indent, most_lines)
   """
     <g class='standing' fill='{ink}'>
     <rect x='10' y='{2 - height / 2}' width='{block_width - 10}' height='{height - 4}' rx='6' fill='{paper}'/>
     <circle cx='82' r='{height / 2 - 4}' fill='{scenery.colour(garden)}'/>
     <g transform='translate(82 1) scale({F64(height) / 42.0})'>{figures.head(row.entrant.habit)}</g>
     <g font-weight='bold'>{fitted("{position}", 22, 7, 20, 34)}{star}{name}</g>
-    <g fill='#b9c6e4'>{fitted(row.entrant.habit.text(), 310, 6, 15, 290)}</g>
+    <g fill='#b9c6e4'>{legible(row.entrant.habit.text(), 310, 6, 15, 290, most_lines)}</g>
     <g text-anchor='end'>{cells(results.league_counts(row), 20)}</g></g>
     """
 }

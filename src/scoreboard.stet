@@ -3,7 +3,7 @@ import markup
 import ./film { Film }
 import ./ground { Spot }
 import ./laundry { item_at }
-import ./lettering { fitted }
+import ./lettering { legible }
 import ./play { Match }
 import ./scenery { prop }
 import ./season { Report }
@@ -94,8 +94,8 @@ pub fn panels(game: Match, reel: Film, followed: Int?) -> Html {
       <g transform='translate({garden * ground.garden_width} 0)' fill='#fff' text-anchor='middle'>
       <rect x='4' y='4' width='172' height='{height - 6}' rx='6' fill='#202b47'/>
       <rect x='4' y='4' width='172' height='24' rx='6' fill='{scenery.colour(garden)}'/>
-      <g class='g{garden}-name' font-weight='bold'>{fitted(player.name, 90, 22, 16, 160)}</g>
-      <g fill='#b9c6e4'>{fitted(player.habit.text(), 90, 42, 12, 172)}</g>
+      <g class='g{garden}-name' font-weight='bold'>{legible(player.name, 90, 22, 16, 160, 2)}</g>
+      <g fill='#b9c6e4'>{legible(player.habit.text(), 90, 42, 12, 172, 2)}</g>
       <g class='g{garden}-score' transform='translate(112 71)'>{score}</g>
       {star}{tally(game, reel, garden)}{reel.shown(leading, now => leaders[now] == garden)}</g>
       """)

@@ -351,7 +351,8 @@ def check_witnesses(screen, names, habits, culprit, follower_count):
 def check_legible(lines, whole, room, top, bottom):
     """These lines can be read, stay in their room, and say it all or else end in an ellipsis."""
     is_one_line = [line.text for line in lines] == [whole]
-    assert is_one_line or len(whole) > 12, "there's room for all of it"
+    columns = sum(2 if unicodedata.east_asian_width(each) == "W" else 1 for each in whole)
+    assert is_one_line or columns * 0.9 * 8 > room, "there's room for all of it on one line"
     for line in lines:
         size, baseline = float(line.get("font-size")), float(line.get("y"))
         assert size >= 8, (size, whole)
