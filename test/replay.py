@@ -202,6 +202,31 @@ def check_clouds(screen, names):
             assert any(is_seen_over(puff, garden, time) for time in times for cloud in clouds for puff in cloud)
 
 
+def check_pigeon(screen, names):
+    """If the inquiry blames a pigeon, it and the culprit are in shot as its offering starts to fall.
+    Returns the culprit's garden, if it does."""
+    blame = "Watch this, Peg. {} mistook a pigeon's offering for rain."
+    gardens = {blame.format(name): garden for garden, name in enumerate(names)}
+    for caption in screen.marked["caption"]:
+        garden = gardens.get("".join(caption.itertext()))
+        if garden is None:
+            continue
+        time = track(screen.parents[caption])[1][1]
+        feet = screen.marked[f"g{garden}-feet"][0]
+        offerings = screen.ground.iterfind(".//*[@href='#drop'][@fill='#fff']")
+        (offering,) = (each for each in offerings if screen.shows(each, time) and screen.garden_under(each, time) == garden)
+        start = screen.where(offering, time, screen.ground)
+        birds = screen.ground.iterfind(".//*[@href='#pigeon']")
+        (bird,) = (each for each in birds if math.dist(screen.where(each, time, screen.ground), start) < 10)
+        stage = screen.root.find(".//*[@id='stage']/*")
+        for part in (bird, offering, feet):
+            x, y = screen.where(part, time)
+            assert screen.shows(part, time)
+            assert 21 < x < float(stage.get("width")) - 21, "the pigeon or the culprit is out of shot"
+            assert 21 < y < float(stage.get("height")), "the pigeon or the culprit is out of shot"
+        return garden
+
+
 def check_leaders(screen, names):
     """Whoever is named first in a caption about the lead has the crown as it appears. Returns how
     many such captions there are."""
@@ -455,11 +480,16 @@ def film(*arguments):
     return printed, Screen("cup.svg")
 
 
+def names_in(printed):
+    """Who has each garden in the match that was filmed."""
+    return [row[1] for row in table(printed.split("\n\n")[3])]
+
+
 def check(*arguments):
     printed, screen = film(*arguments)
     sections = printed.split("\n\n")
     league, rows = table(sections[1]), table(sections[3])
-    names = [row[1] for row in rows]
+    names = names_in(printed)
     gardens, pegs = range(len(rows)), range(6)
 
     points = [[0 for _ in pegs] for _ in gardens]
@@ -573,13 +603,15 @@ for entry_count in [1, 2, 3, 4, 5, 17] * 10:
         entrants[" ".join(words) + str(number)] = "run when drops 1" + rule
     followed = draw.choice(list(entrants))
     printed, screen = film("--storms", "1", "--follow", followed, *(f"--enter={name}: {habit}" for name, habit in entrants.items()))
-    sections = printed.split("\n\n")
-    check_lettering(screen, table(sections[1]), [row[1] for row in table(sections[3])], followed)
+    check_lettering(screen, table(printed.split("\n\n")[1]), names_in(printed), followed)
 
 # It takes many films to meet a lead that's gone before there's room for its caption.
 lead_calls = 0
 for seed in range(1, 201):
     printed, screen = film("--seed", str(seed), "--storms", "4")
-    names = [row[1] for row in table(printed.split("\n\n")[3])]
-    lead_calls += check_leaders(screen, names)
+    lead_calls += check_leaders(screen, names_in(printed))
 assert lead_calls > 200, "the pundits have gone quiet about the lead"
+
+# A pigeon that gets the blame is in shot.
+printed, screen = film("--seed", "41")
+assert check_pigeon(screen, names_in(printed)) == names_in(printed).index("Bald Derek")
