@@ -539,6 +539,7 @@ def check(*arguments):
     check_ring(screen, culprit)
     check_slow_motion(screen, culprit, names[culprit])
     check_clouds(screen, names)
+    check_pigeon(screen, names)
     check_leaders(screen, names)
     habits = {row[1]: row[-1] for row in league}
     check_witnesses(screen, names, habits, culprit, int(followers[1]) if followers else 0)
@@ -615,3 +616,10 @@ assert lead_calls > 200, "the pundits have gone quiet about the lead"
 # A pigeon that gets the blame is in shot.
 printed, screen = film("--seed", "41")
 assert check_pigeon(screen, names_in(printed)) == names_in(printed).index("Bald Derek")
+
+# So it is in any garden, and when it hits a bluffer who's out for a stroll. Few inquiries blame one.
+fooled = set()
+for seed in range(1, 401):
+    printed, screen = film("--seed", str(seed), "--storms", "1", "-e", "Len: bluff when seconds 2, run when drops 1")
+    fooled.add(check_pigeon(screen, names_in(printed)))
+assert len(fooled - {None}) >= 7
