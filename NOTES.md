@@ -70,8 +70,8 @@
 - A followed neighbour's star never hides washing. After full time, one caption says why they ran or
   that they didn't, and another what they kept and lost.
 - An inquiry's freeze frames are drawn from above, with the lawn shaded wherever a sheet hid it from
-  the witness, so a sight line is seen to go through its gap. When a cloud gets the blame, the camera
-  stays wide enough to show it.
+  the witness, so a sight line is seen to go through its gap. When a cloud or a pigeon gets the blame,
+  the camera stays wide enough to show it and the culprit.
 - On the scoreboard and in the film's league, a name or habit shrinks to fit, but not below 8 units.
   After that it's wrapped at 8, onto two lines on the scoreboard or as many as a league row holds, and
   what's left is cut short with "…". It's whole when printed.

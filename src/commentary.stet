@@ -53,12 +53,25 @@ fn sighting(game: Match, outing: Outing) -> Text {
 fn is_copying(outing: Outing) -> Bool { outing.decision.reason.any(trigger => trigger is :runs(_)) }
 
 // Of several triggers, the runners are the most newsworthy, then a drop, and the time the least.
-pub fn is_cloud_blamed(outing: Outing) -> Bool {
+fn is_cloud_blamed(outing: Outing) -> Bool {
   decision = outing.decision
   not decision.is_bluff
     and decision.followed.is_empty()
     and decision.reason.any(trigger => trigger is :at_least(:clouds, _))
     and not decision.reason.any(trigger => trigger is :at_least(:drops, _))
+}
+
+fn is_pigeon_blamed(game: Match, outing: Outing) -> Bool {
+  decision = outing.decision
+  not decision.is_bluff
+    and decision.followed.is_empty()
+    and decision.reason.any(trigger => trigger is :at_least(:drops, _))
+    and game.conditions.storm.exposures[outing.garden].pigeon == outing.moment
+}
+
+// Whether their motive points to something overhead.
+pub fn is_sky_blamed(game: Match, outing: Outing) -> Bool {
+  is_cloud_blamed(outing) or is_pigeon_blamed(game, outing)
 }
 
 // Says why someone set off, as in "felt a drop".
@@ -71,11 +84,8 @@ pub fn motive(game: Match, outing: Outing) -> Text {
 
   if not decision.followed.is_empty() { return sighting(game, outing) }
   if is_cloud_blamed(outing) { return "didn't like the look of that cloud" }
-  if decision.reason.any(trigger => trigger is :at_least(:drops, _)) {
-    is_pigeon = game.conditions.storm.exposures[outing.garden].pigeon == outing.moment
-    return if is_pigeon { "mistook a pigeon's offering for rain" } else { "felt a drop" }
-  }
-
+  if is_pigeon_blamed(game, outing) { return "mistook a pigeon's offering for rain" }
+  if decision.reason.any(trigger => trigger is :at_least(:drops, _)) { return "felt a drop" }
   "went by the clock"
 }
 

@@ -106,7 +106,7 @@ fn Programme.show_inquiry(edit self, report: Report, stampede: Stampede) {
   start = @reel.length
 
   // Only the wide shot has room for both a deckchair and the sky.
-  if not commentary.is_cloud_blamed(culprit) { @close_in(game, [culprit.garden], from, to) }
+  if not commentary.is_sky_blamed(game, culprit) { @close_in(game, [culprit.garden], from, to) }
   @say(@reel.hold(from, 2600), :peg, "The stewards want another look. Who started all that?")
   why = commentary.motive(game, culprit)
   @say(@reel.roll(from, to, slow_pace), :les, "Watch this, Peg. {name} {why}.")
