@@ -937,3 +937,19 @@ test "a long habit isn't shrunk to a smear in the film" with scenarios {
     expect sizes.filter(size => size < 8.0) == []
   })
 }
+
+test "copying a name with 'and' in it is refused, with the reason why it can't be" with scenarios {
+  expect_refusal(
+    "-e 'Gran: run when Tom and Jerry runs' -e 'Tom and Jerry: run when drops 1'",
+    "can't enter 'Gran: run when Tom and Jerry runs': expected a trigger such as 'drops 2', but "
+      + "found 'tom'. A name with 'and', 'or' or a comma in it can't be used in a trigger",
+  )
+}
+
+test "so is copying a name with a comma in it" with scenarios {
+  expect_refusal(
+    "-e 'Smith, Jr: run when drops 1' -e 'Gran: run when drops 2 or Smith, Jr runs'",
+    "can't enter 'Gran: run when drops 2 or Smith, Jr runs': expected a trigger such as 'drops 2', "
+      + "but found 'smith'. A name with 'and', 'or' or a comma in it can't be used in a trigger",
+  )
+}
