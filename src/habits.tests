@@ -90,6 +90,37 @@ test "a bad entry is refused with the reason" {
   expect problem_with(entry).contains(reason)
 }
 
+const advice = "A name with 'and', 'or' or a comma in it can't be used in a trigger"
+
+test "however a name comes apart, and wherever it's used, the refusal says why" {
+  // Between them, these are every way not to be a trigger.
+  first = each("", "Tom", "Old Tom", "Good Old Tom", "Drops Jr", "Runners 0", "Clouds 10")
+  name = "{first}{each(" and ", " OR ", ", ", ",")}Jerry"
+  habit = each(
+    "run when {name} runs",
+    "run carefully when drops 1 or {name} RUNS and clouds 2",
+    "bluff when {name} runs,run when drops 1",
+    "run when {name} runs.",
+  )
+
+  expect problem_with("Gran: {habit}").ends_with(". {advice}")
+}
+
+test "that advice is only for a habit that has the word 'runs' and a bad trigger" {
+  problem = problem_with(
+    each(
+      "Gran: run when Tom and Jerry",
+      "Gran: run when reruns 2",
+      "Gran runs: run when knees 1",
+      "Gran: bluff when Dot runs",
+      "Gran: walk when Dot runs",
+      "Gran: run when Dot runs, run when drops 1",
+    )
+  )
+
+  expect problem != "nothing" and not problem.contains(advice)
+}
+
 test "no entry crashes the reader" (words: List<Text>) {
   _ = problem_with("Gran: run when {words.join(" ")}")
   _ = problem_with(words.join(":"))
