@@ -55,6 +55,8 @@
   or more runners, but still names any who were copied, as in "saw Dot and 2 others".
 - A name in a trigger is compared as entries' are, and shown as the league has it. An unknown name, or
   the entry's own, is a wrong entry.
+- If a habit has the word `runs` and a bad trigger, even just a number that's out of range, its
+  refusal adds that a name with `and`, `or` or a comma in it can't be used in a trigger.
 - In the league, wins separate those who are level on points, and after that they share a position.
   "Soaked" counts the items that the rain got, unless they ended up in the pool, and "Stampedes" the
   matches in which they were the culprit and were followed.

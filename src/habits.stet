@@ -107,7 +107,19 @@ pub fn parse_entrant(entry: Str) -> Entrant {
     fail BadEntry { problem: "the name has a control character in it" }
   }
 
-  Entrant { name, habit: parse_habit(habit) }
+  parsed = parse_habit(habit) catch BadTrigger(bad) {
+    fail BadEntry { problem: bad.problem + advice_on_names(habit) }
+  }
+
+  Entrant { name, habit: parsed }
+}
+
+const between_words = ascii_set_where(byte => not byte.is_letter() and not byte.is_digit())
+
+// What looks like a mistyped trigger may be a piece of a name.
+fn advice_on_names(habit: Str) -> Str {
+  if not habit.lower_ascii().split_in(between_words).has("runs") { return "" }
+  ". A name with 'and', 'or' or a comma in it can't be used in a trigger"
 }
 
 fn parse_habit(text: Str) -> Habit {
@@ -145,20 +157,23 @@ fn parse_rule(words: [Str]) -> Rule {
   Rule { groups }
 }
 
+// Why some of a habit's words aren't a trigger.
+data BadTrigger { problem: Text }
+
 fn parse_trigger(typed: [Str]) -> Trigger {
   words = typed.map(word => word.lower_ascii())
   if words.size > 1 and words.last() == "runs" { return :runs(typed[..typed.size - 1].join(" ")) }
-  [word, number] = words else fail BadEntry {
+  [word, number] = words else fail BadTrigger {
     problem: "expected a trigger such as 'drops 2', but found '{words.join(" ")}'",
   }
 
   sense = Sense.from_name(word)
-    else fail BadEntry { problem: "'{word}' isn't one of clouds, drops, runners and seconds" }
+    else fail BadTrigger { problem: "'{word}' isn't one of clouds, drops, runners and seconds" }
 
-  at_least = number.to_int() else fail BadEntry { problem: "'{number}' isn't a count of {word}" }
-  if at_least < 1 { fail BadEntry { problem: "{word} has to be 1 or more" } }
+  at_least = number.to_int() else fail BadTrigger { problem: "'{number}' isn't a count of {word}" }
+  if at_least < 1 { fail BadTrigger { problem: "{word} has to be 1 or more" } }
   if sense == :clouds and at_least > darkest_cloud {
-    fail BadEntry { problem: "clouds get no darker than {darkest_cloud}" }
+    fail BadTrigger { problem: "clouds get no darker than {darkest_cloud}" }
   }
 
   :at_least(sense, at_least)
