@@ -4,6 +4,9 @@
 - Whom has someone followed on `runners 2 or Dot runs`, if both parts hold at once? Dot alone would
   have sent them, but rule 11 is read as being about the `or` part that did. That's the first, so
   it's every runner in sight.
+- Should a name that's 8 units high or more be shrunk if it overruns? Its size goes by an average
+  letter, so one made of the widest, such as `dbgdbg…`, can be up to an eighth over its room. For now
+  it isn't, as text of that size was to stay as it is.
 
 ## Rules that must always hold
 1. My washing earns points for every moment that it hangs dry, and an item that gets wet is worth
@@ -26,11 +29,13 @@
 ## Other rules
 - The rain costs points item by item, so a sheet that's indoors keeps its own when a sock is soaked.
 - The highlight goes by lead changes, so now and then its inquiry finds that nobody followed anybody.
-- Only the warning drops and the pigeon count as drops. The downpour adds none.
+- Only the warning drops and the pigeon count as drops. The downpour adds none. The pundits name the
+  pigeon only if its offering lands in the moment of the run, and call an earlier one a drop.
 - Carried washing gets wet by its peg, wherever it has been taken.
 - A look-alike letter, such as a Cyrillic o in "Dot", makes a new name.
 - The seven regulars always play. Two neighbours can't share a name, even in different case, with
-  wider gaps between its words or with invisible characters added. A name can't be blank.
+  wider gaps between its words or with invisible characters added. A name can't be blank. README.md
+  gives the limits of that.
 - A seed's storms and gardens don't change when neighbours are entered. Who lives next to whom is
   drawn again for each storm.
 - Everyone looks at the same instant and then moves. Once they've set off for real, they don't turn

@@ -63,6 +63,13 @@ test "a neighbour is found by any name that would be refused as theirs, and by n
   expect ["Zoe", "Derek", "", "D\u{43e}t"].all(name => find(field, name) is none)
 }
 
+test "a dotted capital I makes a new name, and the flags of England and Scotland don't" {
+  england = "\u{1f3f4}\u{e0067}\u{e0062}\u{e0065}\u{e006e}\u{e0067}\u{e007f}"
+  scotland = "\u{1f3f4}\u{e0067}\u{e0062}\u{e0073}\u{e0063}\u{e0074}\u{e007f}"
+  field = field_with(["İpek", "ipek", england].map(name => "{name}: run when drops 3"))
+  expect ["İpek", "ipek", england, scotland].map(name => find(field, name)) == [7, 8, 9, 9]
+}
+
 test "a trigger can name a regular or any other entrant, and spells them as the league does" {
   field = field_with([
     "Al: run when drops 1",
