@@ -34,8 +34,8 @@
 - Carried washing gets wet by its peg, wherever it has been taken.
 - A look-alike letter, such as a Cyrillic o in "Dot", makes a new name.
 - The seven regulars always play. Two neighbours can't share a name, even in different case, with
-  wider gaps between its words or with invisible characters added. A name can't be blank. README.md
-  gives the limits of that.
+  wider gaps between its words or with invisible characters added, within the limits that README.md
+  gives. A name can't be blank.
 - A seed's storms and gardens don't change when neighbours are entered. Who lives next to whom is
   drawn again for each storm.
 - Everyone looks at the same instant and then moves. Once they've set off for real, they don't turn
