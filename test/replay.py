@@ -2,21 +2,17 @@
 """Watches the saved SVG as a viewer would, scores the match from what's on screen, and compares
 that with what the command printed. It works out where things are drawn too, since a label can be
 right on a drawing that's in the wrong place. It shares no code with the program."""
-import bisect
-import functools
 import math
 import os
 import random
 import re
 import subprocess
 import unicodedata
-import xml.etree.ElementTree as ET
 
-SVG = "{http://www.w3.org/2000/svg}"
+from watching.screen import GARDEN_DEPTH, GARDEN_WIDTH, PEGS, WET_COLOUR, Screen, props
+from watching.svg import SVG, corners, texts_in
+
 RATES = {"sheet": 3, "shirt": 2, "pants": 1, "sock": 1}
-GARDEN_WIDTH = 180
-GARDEN_DEPTH = 280
-WET_COLOUR = "#4a6f9e"
 
 # Helvetica's letters, in thousandths of their size, in whichever of regular and bold is wider.
 LETTERS_BY_WIDTH = {
@@ -27,130 +23,6 @@ LETTERS_BY_WIDTH = {
 LETTER_WIDTHS = {letter: width for width, letters in LETTERS_BY_WIDTH.items() for letter in letters}
 
 
-@functools.cache
-def track(group):
-    """The animation that follows the match for this group, as (attribute, times, values)."""
-    for child in group:
-        if child.get("keyTimes"):
-            times = [float(time) for time in child.get("keyTimes").split(";")]
-            values = child.get("values").split(";")
-            assert len(times) == len(values) and times == sorted(times)
-            assert times[0] == 0 and times[-1] <= 1
-            assert child.get("calcMode") == "discrete" or times[-1] == 1
-            return child.get("attributeName"), times, values
-
-
-def value_at(group, attribute, time):
-    if not track(group) or track(group)[0] != attribute:
-        return group.get(attribute, "")
-    _, times, values = track(group)
-    return values[bisect.bisect_right(times, time) - 1]
-
-
-def transforms_at(group, time):
-    """The group's transforms as (name, numbers), part of the way between two keys if it glides."""
-    if not track(group) or track(group)[0] != "transform":
-        listed = re.findall(r"(\w+)\((.*?)\)", group.get("transform", ""))
-        return [(name, [float(each) for each in numbers.split()]) for name, numbers in listed]
-    _, times, values = track(group)
-    motion = group.find(SVG + "animateTransform")
-    at = bisect.bisect_right(times, time) - 1
-    numbers = [float(each) for each in values[at].split()]
-    if motion.get("calcMode") == "linear":
-        part = (time - times[at]) / (times[at + 1] - times[at])
-        numbers = [a + (float(b) - a) * part for a, b in zip(numbers, values[at + 1].split())]
-    return [(motion.get("type"), numbers)]
-
-
-def transformed(x, y, name, numbers):
-    if name == "translate":
-        return x + numbers[0], y + numbers[1]
-    if name == "scale":
-        return x * numbers[0], y * numbers[-1]
-    angle = math.radians(numbers[0])
-    if name == "skewY":
-        return x, y + x * math.tan(angle)
-    assert name == "rotate"
-    return x * math.cos(angle) - y * math.sin(angle), x * math.sin(angle) + y * math.cos(angle)
-
-
-class Screen:
-    def __init__(self, path):
-        self.root = ET.parse(path).getroot()
-        self.parents = {child: parent for parent in self.root.iter() for child in parent}
-        self.marked = {}
-        for element in self.root.iter():
-            self.marked.setdefault(element.get("class"), []).append(element)
-        ids = {element.get("id") for element in self.root.iter()}
-        assert all(use.get("href")[1:] in ids for use in self.root.iter(SVG + "use"))
-        self.ground = self.parents[self.root.find(".//*[@href='#house']")]
-
-    def lineage(self, element):
-        while element is not None:
-            yield element
-            element = self.parents.get(element)
-
-    def shows(self, element, time):
-        return all(value_at(each, "display", time) != "none" for each in self.lineage(element))
-
-    def visible(self, mark, time):
-        return [element for element in self.marked.get(mark, []) if self.shows(element, time)]
-
-    def where(self, element, time, within=None):
-        """Where the element's origin is drawn, on the screen or within a group."""
-        x, y = 0, 0
-        for group in self.lineage(element):
-            if group is within:
-                break
-            for name, numbers in reversed(transforms_at(group, time)):
-                x, y = transformed(x, y, name, numbers)
-        return x, y
-
-    def feet(self, garden, time):
-        return self.where(self.marked[f"g{garden}-feet"][0], time, self.ground)
-
-    def garden_under(self, element, time):
-        return self.where(element, time, self.ground)[0] // GARDEN_WIDTH
-
-    def caption(self, time):
-        shown = self.visible("caption", time)
-        assert len(shown) <= 1, "one caption is on top of another"
-        return "".join(shown[0].itertext()) if shown else ""
-
-    def strips(self, mark):
-        return [self.parents[use] for use in self.marked[mark][0].iter(SVG + "use")]
-
-    def number(self, mark, time):
-        shifts = [re.findall(r"\d+", value_at(strip, "transform", time)) for strip in self.strips(mark)]
-        return int("".join(str(int(shift[1]) // 40 % 10) for shift in shifts))
-
-    def ticks(self):
-        """A time just after each change of the clock."""
-        times = {time for strip in self.strips("clock") for time in track(strip)[1]}
-        return sorted(time + 1e-7 for time in times if time < 1)
-
-    def item(self, garden, peg, time):
-        """Where the item is shown, and whether it's shown as wet."""
-        marks = ("line", "arms", "pool", "indoors", "wet")
-        shown = [mark for mark in marks for _ in self.visible(f"g{garden}-{peg}-{mark}", time)]
-        places = [mark for mark in shown if mark != "wet"]
-        is_wet = "wet" in shown
-        # Wet washing that has been carried indoors gets no tick.
-        assert len(places) == 1 or (is_wet and not places), (garden, peg, shown)
-        place = places[0] if places else "indoors"
-
-        # It's drawn in its owner's garden, and looks as wet there as it does on the scoreboard.
-        if place != "indoors":
-            (drawing,) = self.visible(f"g{garden}-{peg}-{place}", time)
-            assert self.garden_under(drawing, time) == garden, (garden, peg, place)
-            soaked = drawing.iterfind(f".//*[@fill='{WET_COLOUR}']")
-            assert place == "pool" or any(self.shows(each, time) for each in soaked) == is_wet
-        return place, is_wet
-
-    def kind(self, garden, peg):
-        return next(self.marked[f"g{garden}-{peg}-line"][0].iter(SVG + "use")).get("href")[1:]
-
-
 def table(text):
     return [re.split(r"  +", line.strip()) for line in text.splitlines()[1:]]
 
@@ -158,45 +30,41 @@ def table(text):
 def check_ring(screen, culprit):
     """The ring is drawn round the culprit wherever they go, and is in shot for the verdict."""
     (ring,) = screen.marked[f"g{culprit}-ring"]
-    times = [step / 1000 for step in range(1000) if screen.shows(ring, step / 1000)]
+    times = screen.times_shown(ring)
     for time in times:
         assert screen.garden_under(ring, time) == culprit, "the ring is in someone else's garden"
-        assert math.dist(screen.where(ring, time, screen.ground), screen.feet(culprit, time)) < 1
-    stage = screen.root.find(".//*[@id='stage']/*")
-    x, y = screen.where(ring, times[-1])
+        assert math.dist(screen.on_ground(ring, time), screen.feet(culprit, time)) < 1
     assert screen.caption(times[-1]).startswith("The verdict")
-    assert 0 < x < float(stage.get("width")) and 0 < y < float(stage.get("height"))
+    assert screen.is_in_shot(ring, times[-1])
 
 
 def check_slow_motion(screen, culprit, name):
     """While the pundit says to watch the culprit, they're circled, and are seen to set off."""
-    (caption,) = (each for each in screen.marked["caption"] if "Watch this" in "".join(each.itertext()))
-    assert "".join(caption.itertext()).startswith(f"Watch this, Peg. {name} ")
-    times = [step / 1000 for step in range(1000) if screen.shows(caption, step / 1000)]
+    ((caption, words),) = ((each, words) for each, words in screen.captions().items() if "Watch this" in words)
+    assert words.startswith(f"Watch this, Peg. {name} ")
+    times = screen.times_shown(caption)
     assert all(screen.visible(f"g{culprit}-ring", time) for time in times)
-    figure = screen.parents[screen.marked[f"g{culprit}-feet"][0]]
-    bubbles = [use for use in figure.iter(SVG + "use") if use.get("href") in ("#alarm", "#whistling")]
+    figure = screen.figure(culprit)
+    bubbles = props(figure, "alarm") + props(figure, "whistling")
     bubbles = [each for each in bubbles if not screen.shows(each, times[0])]
     assert any(screen.shows(each, time) for each in bubbles for time in times)
 
 
 def check_clouds(screen, names):
     """While a cloud is blamed, the sky is in shot, and a cloud is seen over whoever blamed it."""
-    stage = screen.root.find(".//*[@id='stage']/*")
     clouds = [group for group in screen.ground.iter(SVG + "g") if group.get("fill", "").startswith("rgb(")]
 
     def is_seen_over(puff, garden, time):
-        x, y = screen.where(puff, time, screen.ground)
+        x, y = screen.on_ground(puff, time)
         return abs(x + float(puff.get("cx")) - screen.feet(garden, time)[0]) < float(puff.get("r"))
 
-    for caption in screen.marked["caption"]:
-        words = "".join(caption.itertext())
+    for caption, words in screen.captions().items():
         if "that cloud" not in words:
             continue
-        times = [step / 1000 for step in range(1000) if screen.shows(caption, step / 1000)]
+        times = screen.times_shown(caption)
         for time in times:
             left, top = screen.where(screen.ground, time)
-            assert (left, top) == (0, float(stage.get("height")) - GARDEN_DEPTH), "the sky is out of shot"
+            assert (left, top) == (0, screen.stage_height - GARDEN_DEPTH), "the sky is out of shot"
         if words.startswith("Watch this"):
             (garden,) = (at for at, name in enumerate(names) if f"Peg. {name} didn't" in words)
             assert any(is_seen_over(puff, garden, time) for time in times for cloud in clouds for puff in cloud)
@@ -207,34 +75,31 @@ def check_pigeon(screen, names):
     Returns the culprit's garden, if it does."""
     blame = "Watch this, Peg. {} mistook a pigeon's offering for rain."
     gardens = {blame.format(name): garden for garden, name in enumerate(names)}
-    for caption in screen.marked["caption"]:
-        garden = gardens.get("".join(caption.itertext()))
+    for caption, words in screen.captions().items():
+        garden = gardens.get(words)
         if garden is None:
             continue
-        time = track(screen.parents[caption])[1][1]
+        time, _ = screen.span(caption)
         feet = screen.marked[f"g{garden}-feet"][0]
         offerings = screen.ground.iterfind(".//*[@href='#drop'][@fill='#fff']")
         (offering,) = (each for each in offerings if screen.shows(each, time) and screen.garden_under(each, time) == garden)
-        start = screen.where(offering, time, screen.ground)
-        birds = screen.ground.iterfind(".//*[@href='#pigeon']")
-        (bird,) = (each for each in birds if math.dist(screen.where(each, time, screen.ground), start) < 10)
-        stage = screen.root.find(".//*[@id='stage']/*")
+        start = screen.on_ground(offering, time)
+        birds = props(screen.ground, "pigeon")
+        (bird,) = (each for each in birds if math.dist(screen.on_ground(each, time), start) < 10)
         for part in (bird, offering, feet):
-            x, y = screen.where(part, time)
             assert screen.shows(part, time)
-            assert 21 < x < float(stage.get("width")) - 21, "the pigeon or the culprit is out of shot"
-            assert 21 < y < float(stage.get("height")), "the pigeon or the culprit is out of shot"
+            assert screen.is_in_shot(part, time, margin=21), "the pigeon or the culprit is out of shot"
         return garden
 
 
 def check_leaders(screen, names):
     """Whoever is named first in a caption about the lead has the crown as it appears. Returns how
     many such captions there are."""
-    calls = [each for each in screen.marked["caption"] if re.search("lead|in front", "".join(each.itertext()))]
+    calls = [each for each, words in screen.captions().items() if re.search("lead|in front", words)]
     for caption in calls:
-        appears = track(screen.parents[caption])[1][1]
+        appears, _ = screen.span(caption)
         words = screen.caption(appears)
-        crowned = [name for garden, name in enumerate(names) if screen.visible(f"g{garden}-leads", appears)]
+        crowned = [names[garden] for garden in screen.gardens_with("leads", appears)]
         named = re.search("|".join(re.escape(name) for name in sorted(names, key=len, reverse=True)), words)
         assert crowned == [named[0]], (words, crowned)
     return len(calls)
@@ -242,16 +107,13 @@ def check_leaders(screen, names):
 
 def is_behind_sheet(screen, eye, other, time):
     """Whether the way from one pair of feet to another passes under a sheet that's on screen."""
-    for mark in screen.marked:
-        hanging = re.fullmatch(r"g(\d+)-(\d)-line", mark or "")
-        if not hanging or screen.kind(*hanging.groups()) != "sheet":
-            continue
-        for sheet in screen.visible(mark, time):
-            # It hangs 62 above the ground. Its ends are left out, since its middle is rounded.
-            x, y = screen.where(sheet, time, screen.ground)
-            ends = [(x + along, y + 62 - along * 13 / 16) for along in (-19, 19)]
-            if are_apart(ends, eye, other) and are_apart((eye, other), *ends):
-                return True
+    for garden in screen.gardens:
+        for peg in PEGS:
+            if screen.kind(garden, peg) == "sheet" and screen.visible(f"g{garden}-{peg}-line", time):
+                # Its very ends are left out, since its middle is rounded.
+                ends = screen.sheet_ends(garden, peg, time, reach=19)
+                if are_apart(ends, eye, other) and are_apart((eye, other), *ends):
+                    return True
     return False
 
 
@@ -263,7 +125,7 @@ def are_apart(line, one, other):
 
 def deed(screen, garden, time):
     """What a runner can be seen to be doing."""
-    places = [screen.item(garden, peg, time)[0] for peg in range(6)]
+    places = [screen.item(garden, peg, time)[0] for peg in PEGS]
     if "arms" in places:
         return "taking the washing in"
     assert "line" in places, "there's nothing left to run for"
@@ -273,13 +135,8 @@ def deed(screen, garden, time):
 def sets_off_to_bluff(screen, garden, thaw):
     """Whether they're whistling in the first moment after a freeze."""
     time = next(tick for tick in screen.ticks() if tick > thaw + 1e-5)
-    figure = screen.parents[screen.marked[f"g{garden}-feet"][0]]
-    return any(screen.shows(tune, time) for tune in figure.iterfind(".//*[@href='#whistling']"))
-
-
-def corners(path):
-    numbers = [int(each) for each in re.findall(r"-?\d+", path.get("d"))]
-    return list(zip(numbers[::2], numbers[1::2]))
+    figure = screen.figure(garden)
+    return any(screen.shows(tune, time) for tune in props(figure, "whistling"))
 
 
 def is_inside(spot, outline):
@@ -296,26 +153,24 @@ def check_plan(screen, plan, garden_count, culprit, gazes, time):
         heads.append(screen.where(person, time, plan))
         assert heads[-1] == screen.feet(garden, time)
         assert (person.find(".//*[@href='#ring']") is not None) == (garden == culprit)
-        for peg in range(6):
+        for peg in PEGS:
             place, is_wet = screen.item(garden, peg, time)
             drawn = {each: screen.visible(f"plan-g{garden}-{peg}-{each}", time) for each in ("line", "arms", "pool")}
             assert all(len(drawings) == (each == place) for each, drawings in drawn.items())
             assert all((each.get("fill") == WET_COLOUR) == is_wet for each in drawn.get(place, []))
             if place == "line" and screen.kind(garden, peg) == "sheet":
                 ends = corners(drawn[place][0][0])[0:3:2]
-                x, y = screen.where(screen.marked[f"g{garden}-{peg}-line"][0], time, screen.ground)
-                assert all(math.dist(end, (x + along, y + 62 - along * 13 / 16)) < 2 for end, along in zip(ends, (-22, 22)))
+                pegged = screen.sheet_ends(garden, peg, time, reach=22)
+                assert all(math.dist(*pair) < 2 for pair in zip(ends, pegged))
                 sheets.append(ends)
 
     def is_blocked(gaze):
         return any(are_apart(sheet, *gaze) and are_apart(gaze, *sheet) for sheet in sheets)
 
-    stage = screen.root.find(".//*[@id='stage']/*")
     for gaze in gazes:
         assert not is_blocked(gaze), "a sight line is drawn through a sheet"
         for end in gaze:
-            x, y = screen.where(screen.visible(f"plan-g{heads.index(end)}", time)[0], time)
-            assert 0 < x < float(stage.get("width")) and 0 < y < float(stage.get("height"))
+            assert screen.is_in_shot(screen.visible(f"plan-g{heads.index(end)}", time)[0], time)
 
     # The lawn is shaded just where a sheet hides it. These spots are on no shadow's edge.
     shadows = [corners(path) for path in screen.visible("plan-shade", time)[0]]
@@ -351,7 +206,8 @@ def check_witnesses(screen, names, habits, culprit, follower_count):
     running = {culprit}
     for plan, lines in plans.items():
         freeze = screen.parents[plan]
-        time = sum(track(freeze)[1][1:3]) / 2
+        frozen, thawed = screen.span(plan)
+        time = (frozen + thawed) / 2
         assert [each for each in screen.ground if screen.shows(each, time)][-1] is freeze, "the plan isn't on top"
         gazes = [corners(line) for line in lines]
         check_plan(screen, plan, len(names), culprit, gazes, time)
@@ -360,7 +216,7 @@ def check_witnesses(screen, names, habits, culprit, follower_count):
         (witness,) = {spots.index(eye) for eye, _ in gazes}
         seen = [spots.index(runner) for _, runner in gazes]
         runners = [names[each] for each in seen]
-        is_bluff = sets_off_to_bluff(screen, witness, track(freeze)[1][2])
+        is_bluff = sets_off_to_bluff(screen, witness, thawed)
         rule = habits[names[witness]].split(", ")[0 if is_bluff else -1].split("when ", 1)[1]
         deeds = {deed(screen, runner, time) for runner in seen}
         why = f"saw {crowd(runners, rule)} {deeds.pop() if len(deeds) == 1 else 'on the move'}"
@@ -400,14 +256,14 @@ def check_lettering(screen, league, names, followed):
     for garden, name in enumerate(names):
         (heading,) = screen.marked[f"g{garden}-name"]
         check_legible(list(heading), name, 160, 4, 28)
-        habit = [text for text in screen.parents[heading].iter(SVG + "text") if text not in list(heading)]
+        habit = [text for text in texts_in(screen.parents[heading]) if text not in list(heading)]
         check_legible(habit, habits[name], 172, 28, 48)
 
     standings = screen.visible("standing", 0.999)
     assert len(standings) == len(league)
     for standing, (position, name, *counts, habit) in zip(standings, league):
         edge = float(standing.find(SVG + "rect").get("height")) / 2
-        who, why, cells = (list(group.iter(SVG + "text")) for group in standing[-3:])
+        who, why, cells = (texts_in(group) for group in standing[-3:])
         assert [text.text for text in who[:1] + cells] == [position] + counts
         check_legible(who[1:], name, 150 if name == followed else 180, -edge, edge)
         check_legible(why, habit, 290, -edge, edge)
@@ -423,7 +279,7 @@ def check_stars(screen, followed, name):
     def stars_in(group):
         return [star for star in stars if group in screen.lineage(star)]
 
-    panels = [screen.parents[screen.marked[mark][0]] for mark in screen.marked if re.fullmatch(r"g\d+-score", mark or "")]
+    panels = [screen.panel(garden) for garden in screen.gardens]
     assert [len(stars_in(panel)) for panel in panels] == [garden == followed for garden in range(len(panels))]
     rows = [row for row in screen.marked["standing"] for _ in stars_in(row)]
     assert [row.findall(f".//{SVG}text")[1].text for row in rows] == [name]
@@ -446,7 +302,7 @@ def check_stars(screen, followed, name):
         assert screen.garden_under(star, time) == followed
         is_indoors = any(screen.shows(mug, time) for mug in mugs)
         if not is_indoors:
-            assert math.dist(screen.where(star, time, screen.ground), screen.feet(followed, time)) < 4
+            assert math.dist(screen.on_ground(star, time), screen.feet(followed, time)) < 4
 
 
 def check_form(screen, garden, name, row, totals, lost, captions):
@@ -457,8 +313,8 @@ def check_form(screen, garden, name, row, totals, lost, captions):
     assert row[1:6] == [str(garden + 1), place, kept, rain, pool]
     assert f"{name} kept {kept} points, and lost {rain} to the rain and {pool} to the pool." in captions
 
-    figure = screen.parents[screen.marked[f"g{garden}-feet"][0]]
-    alarms = figure.findall(".//*[@href='#alarm']")
+    figure = screen.figure(garden)
+    alarms = props(figure, "alarm")
     alarmed = [time for time in screen.ticks() if any(screen.shows(each, time) for each in alarms)]
     if not alarmed:
         assert row[6:] == ["-", "never", "-"]
@@ -528,7 +384,7 @@ def check(*arguments):
             assert is_wet or place == "indoors", "the replay ends with washing still to play for"
             fate = "pool" if place == "pool" else "rain" if is_wet else points[garden][peg]
             washing.append(f"{screen.kind(garden, peg)} {fate}")
-        panel = screen.parents[screen.marked[f"g{garden}-score"][0]]
+        panel = screen.panel(garden)
         assert screen.garden_under(panel, 0) == garden
         assert screen.marked[f"g{garden}-name"][0] in panel
         assert rows[garden] == [str(garden + 1), names[garden], str(sum(points[garden])), ", ".join(washing)]
@@ -587,7 +443,7 @@ check("--storms", "1", "-e", "<Rip>: bluff when seconds 3, run when drops 14", "
 # Someone who copies by name is filmed following that neighbour: on a bluff, in a crowd, or never.
 for rule in ("bluff when mrs nimbus runs, run when clouds 7", "run when SLY SID runs", "run when Dot runs and runners 3"):
     check("--storms", "1", "-e", f"Len: {rule}", "--follow", "Len", "--watch", "1")
-    assert any("".join(each.itertext()).startswith("Freeze it there! Len saw ") for each in Screen("cup.svg").marked["caption"])
+    assert any(words.startswith("Freeze it there! Len saw ") for words in Screen("cup.svg").captions().values())
 check("-e", "Gran: run when Bald Derek runs and runners 1", "--follow", "Gran", "--watch", "81")
 check("--storms", "1", "-e", "Vi: run when <len> runs", "-e", "<Len>: run when Vi runs", "--follow", "Vi")
 
