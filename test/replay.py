@@ -9,10 +9,10 @@ import re
 import subprocess
 import unicodedata
 
+from watching.printout import Printout
+from watching.scoring import check_full_time, check_result, check_scoreboard
 from watching.screen import GARDEN_DEPTH, GARDEN_WIDTH, PEGS, WET_COLOUR, Screen, props
 from watching.svg import SVG, corners, texts_in
-
-RATES = {"sheet": 3, "shirt": 2, "pants": 1, "sock": 1}
 
 # Helvetica's letters, in thousandths of their size, in whichever of regular and bold is wider.
 LETTERS_BY_WIDTH = {
@@ -21,10 +21,6 @@ LETTERS_BY_WIDTH = {
     889: "%m", 944: "W", 1015: "@",
 }
 LETTER_WIDTHS = {letter: width for width, letters in LETTERS_BY_WIDTH.items() for letter in letters}
-
-
-def table(text):
-    return [re.split(r"  +", line.strip()) for line in text.splitlines()[1:]]
 
 
 def check_ring(screen, culprit):
@@ -196,12 +192,12 @@ def crowd(runners, rule):
     return f"{', '.join(first)} and {last}"
 
 
-def check_witnesses(screen, names, habits, culprit, follower_count):
+def check_witnesses(screen, printout, culprit):
     """Sight lines join the heads of those whom the caption names, and lead back to the culprit."""
-    plans = {}
+    names, plans = printout.names, {}
     for line in screen.root.iterfind(f".//{SVG}path[@stroke='#ffe600']"):
         plans.setdefault(screen.parents[line], []).append(line)
-    assert len(plans) == min(follower_count, 4)
+    assert len(plans) == min(printout.follower_count, 4)
 
     running = {culprit}
     for plan, lines in plans.items():
@@ -217,7 +213,7 @@ def check_witnesses(screen, names, habits, culprit, follower_count):
         seen = [spots.index(runner) for _, runner in gazes]
         runners = [names[each] for each in seen]
         is_bluff = sets_off_to_bluff(screen, witness, thawed)
-        rule = habits[names[witness]].split(", ")[0 if is_bluff else -1].split("when ", 1)[1]
+        rule = printout.habits[names[witness]].split(", ")[0 if is_bluff else -1].split("when ", 1)[1]
         deeds = {deed(screen, runner, time) for runner in seen}
         why = f"saw {crowd(runners, rule)} {deeds.pop() if len(deeds) == 1 else 'on the move'}"
         if is_bluff:
@@ -250,31 +246,31 @@ def check_legible(lines, whole, room, top, bottom):
         assert not unicodedata.combining(wanted[len(shown) - 1]), "a letter has lost its accent"
 
 
-def check_lettering(screen, league, names, followed):
+def check_lettering(screen, printout):
     """The scoreboard and the league table have the names, habits and counts that were printed."""
-    habits = {row[1]: row[-1] for row in league}
-    for garden, name in enumerate(names):
+    for garden, name in enumerate(printout.names):
         (heading,) = screen.marked[f"g{garden}-name"]
         check_legible(list(heading), name, 160, 4, 28)
         habit = [text for text in texts_in(screen.parents[heading]) if text not in list(heading)]
-        check_legible(habit, habits[name], 172, 28, 48)
+        check_legible(habit, printout.habits[name], 172, 28, 48)
 
     standings = screen.visible("standing", 0.999)
-    assert len(standings) == len(league)
-    for standing, (position, name, *counts, habit) in zip(standings, league):
+    assert len(standings) == len(printout.league)
+    for standing, row in zip(standings, printout.league):
         edge = float(standing.find(SVG + "rect").get("height")) / 2
         who, why, cells = (texts_in(group) for group in standing[-3:])
-        assert [text.text for text in who[:1] + cells] == [position] + counts
-        check_legible(who[1:], name, 150 if name == followed else 180, -edge, edge)
-        check_legible(why, habit, 290, -edge, edge)
+        assert [text.text for text in who[:1] + cells] == [row.position] + row.counts
+        check_legible(who[1:], row.name, 150 if row.name == printout.favourite else 180, -edge, edge)
+        check_legible(why, row.habit, 290, -edge, edge)
 
 
-def check_stars(screen, followed, name):
+def check_stars(screen, printout):
     """One star marks them on the terrace, one on the scoreboard and one in the league."""
     stars = screen.root.findall(f".//{SVG}use[@href='#star']")
-    if followed is None:
+    if printout.favourite is None:
         assert not stars
         return
+    followed = printout.names.index(printout.favourite)
 
     def stars_in(group):
         return [star for star in stars if group in screen.lineage(star)]
@@ -282,7 +278,7 @@ def check_stars(screen, followed, name):
     panels = [screen.panel(garden) for garden in screen.gardens]
     assert [len(stars_in(panel)) for panel in panels] == [garden == followed for garden in range(len(panels))]
     rows = [row for row in screen.marked["standing"] for _ in stars_in(row)]
-    assert [row.findall(f".//{SVG}text")[1].text for row in rows] == [name]
+    assert [row.findall(f".//{SVG}text")[1].text for row in rows] == [printout.favourite]
 
     for plan in screen.marked.get("plan", []):
         (star,) = stars_in(plan)
@@ -305,122 +301,68 @@ def check_stars(screen, followed, name):
             assert math.dist(screen.on_ground(star, time), screen.feet(followed, time)) < 4
 
 
-def check_form(screen, garden, name, row, totals, lost, captions):
+def check_form(screen, printout, score):
     """The filmed match's row of the form, and the captions about it, say what's on screen."""
-    mine = totals[garden]
+    name, row = printout.favourite, printout.form[printout.match_number - 1]
+    garden, totals = printout.names.index(name), score.totals()
+    mine, lost = totals[garden], score.lost[garden]
     place = "=" * (totals.count(mine) > 1) + str(1 + sum(total > mine for total in totals))
     kept, rain, pool = (f"{count:,}" for count in (mine, lost["rain"], lost["pool"]))
-    assert row[1:6] == [str(garden + 1), place, kept, rain, pool]
-    assert f"{name} kept {kept} points, and lost {rain} to the rain and {pool} to the pool." in captions
+    assert [row.garden, row.place, row.points, row.rain, row.pool] == [str(garden + 1), place, kept, rain, pool]
+    assert f"{name} kept {kept} points, and lost {rain} to the rain and {pool} to the pool." in screen.captions_seen
 
     figure = screen.figure(garden)
     alarms = props(figure, "alarm")
     alarmed = [time for time in screen.ticks() if any(screen.shows(each, time) for each in alarms)]
     if not alarmed:
-        assert row[6:] == ["-", "never", "-"]
-        assert any(caption.startswith(f"{name} never ran") for caption in captions)
+        assert [row.ran, row.because, row.saw] == ["-", "never", "-"]
+        assert any(caption.startswith(f"{name} never ran") for caption in screen.captions_seen)
         return
 
-    assert row[6] == str(screen.number("clock", alarmed[0]) / 10)
+    assert row.ran == str(screen.number("clock", alarmed[0]) / 10)
     (why,) = {screen.caption(time) for time in alarmed if ", and ran at " in screen.caption(time)}
-    assert why.startswith(f"{name} ") and why.endswith(f", and ran at {row[6]} on '{row[7]}'.")
-    saw = [] if row[8] == "-" else row[8].split(", ")
+    assert why.startswith(f"{name} ") and why.endswith(f", and ran at {row.ran} on '{row.because}'.")
+    saw = [] if row.saw == "-" else row.saw.split(", ")
     assert why.startswith(f"{name} saw ") == bool(saw)
-    assert crowd(saw, row[7]) in why
+    assert crowd(saw, row.because) in why
+
+
+def check_inquiry(screen, printout):
+    """The inquiry circles one neighbour, and gives the verdict on them that was printed."""
+    (culprit,) = {garden for time in screen.ticks() for garden in screen.gardens_with("ring", time)}
+    name = printout.names[culprit]
+    assert printout.verdict.startswith((f"{name} started it", f"{name} went first"))
+    assert f"The verdict: {printout.verdict}" in screen.captions_seen
+    check_ring(screen, culprit)
+    check_slow_motion(screen, culprit, name)
+    check_witnesses(screen, printout, culprit)
 
 
 def film(*arguments):
-    """What the command prints, and the film that it saves."""
+    """The film that the command saves, and what it prints."""
     command = [os.environ["PROGRAM"], "-o", "cup.svg", *arguments]
     printed = subprocess.run(command, check=True, capture_output=True, encoding="utf-8").stdout
-    return printed, Screen("cup.svg")
-
-
-def names_in(printed):
-    """Who has each garden in the match that was filmed."""
-    return [row[1] for row in table(printed.split("\n\n")[3])]
+    printout = Printout(printed)
+    assert printout.heading == ("REPLAY" if "--watch" in arguments else "HIGHLIGHT")
+    assert (printout.favourite is not None) == ("--follow" in arguments)
+    return Screen("cup.svg"), printout
 
 
 def check(*arguments):
-    printed, screen = film(*arguments)
-    sections = printed.split("\n\n")
-    league, rows = table(sections[1]), table(sections[3])
-    names = names_in(printed)
-    gardens, pegs = range(len(rows)), range(6)
-
-    points = [[0 for _ in pegs] for _ in gardens]
-    lost = [{"rain": 0, "pool": 0} for _ in gardens]
-    seen, leaders, circled = [], [], set()
-    for time in screen.ticks():
-        moment = screen.number("clock", time)
-        items = [[screen.item(garden, peg, time) for peg in pegs] for garden in gardens]
-        scores = [screen.number(f"g{garden}-score", time) for garden in gardens]
-        circled |= {garden for garden in gardens if screen.visible(f"g{garden}-ring", time)}
-        if moment < len(seen):
-            assert seen[moment] == (items, scores), f"moment {moment} differs when it's shown again"
-            continue
-        assert moment == len(seen), f"moment {len(seen)} was skipped"
-        seen.append((items, scores))
-
-        for garden in gardens:
-            for peg, (place, is_wet) in enumerate(items[garden]):
-                if is_wet:
-                    lost[garden]["pool" if place == "pool" else "rain"] += points[garden][peg]
-                    points[garden][peg] = 0
-                elif place == "line" and moment > 0:
-                    points[garden][peg] += RATES[screen.kind(garden, peg)]
-        assert scores == [sum(each) for each in points], f"the scoreboard is wrong at {moment}"
-
-        ahead = [garden for garden in gardens if scores[garden] == max(scores)]
-        crowned = [garden for garden in gardens if screen.visible(f"g{garden}-leads", time)]
-        assert crowned == (ahead if len(ahead) == 1 else [])
-        if crowned and crowned != leaders[-1:]:
-            leaders += crowned
-        assert screen.number("changes", time) == len(leaders[1:])
-
-    for garden in gardens:
-        washing = []
-        for peg, (place, is_wet) in enumerate(seen[-1][0][garden]):
-            assert is_wet or place == "indoors", "the replay ends with washing still to play for"
-            fate = "pool" if place == "pool" else "rain" if is_wet else points[garden][peg]
-            washing.append(f"{screen.kind(garden, peg)} {fate}")
-        panel = screen.panel(garden)
-        assert screen.garden_under(panel, 0) == garden
-        assert screen.marked[f"g{garden}-name"][0] in panel
-        assert rows[garden] == [str(garden + 1), names[garden], str(sum(points[garden])), ", ".join(washing)]
-    assert f"with {len(leaders) - 1} lead change" in printed
-    (culprit,) = circled
-    verdict = re.search(f"INQUIRY: ({re.escape(names[culprit])} (started it|went first).*)", printed)[1]
-    followers = re.search(r"and (\d+) neighbours? followed", verdict)
-    check_ring(screen, culprit)
-    check_slow_motion(screen, culprit, names[culprit])
-    check_clouds(screen, names)
-    check_pigeon(screen, names)
-    check_leaders(screen, names)
-    habits = {row[1]: row[-1] for row in league}
-    check_witnesses(screen, names, habits, culprit, int(followers[1]) if followers else 0)
-
-    captions = {screen.caption(step / 200) for step in range(200)}
-    assert f"The verdict: {verdict}" in captions
-    totals = [sum(each) for each in points]
-    ahead = [name for name, total in zip(names, totals) if total == max(totals)]
-    full_time = f"Full time! {ahead[0]} wins it with {max(totals)} points."
-    if len(ahead) > 1:
-        full_time = "Full time, and it's a dead heat!" if max(totals) else "Full time, and it's a washout!"
-    assert [full_time] == [caption for caption in captions if caption.startswith("Full time")]
-
-    name = sections[5].removeprefix("FORM: ") if "--follow" in arguments else None
-    followed = names.index(name) if name else None
-    check_stars(screen, followed, name)
-    check_lettering(screen, league, names, name)
-    if name:
-        form_row = table(sections[6])[int(sections[2].split()[2]) - 1]
-        check_form(screen, followed, name, form_row, totals, lost[followed], captions)
-
-    heading, headline = sections[2].split(": ")
-    assert heading == ("REPLAY" if "--watch" in arguments else "HIGHLIGHT")
-    assert headline in [text.text for text in screen.root.iter(SVG + "text") if screen.shows(text, 0)]
-    return headline, full_time
+    """Makes every check of one film, and returns it with its printout."""
+    screen, printout = film(*arguments)
+    score = check_scoreboard(screen)
+    check_result(screen, printout, score)
+    check_full_time(screen, printout, score)
+    check_leaders(screen, printout.names)
+    check_inquiry(screen, printout)
+    check_clouds(screen, printout.names)
+    check_pigeon(screen, printout.names)
+    check_lettering(screen, printout)
+    check_stars(screen, printout)
+    if printout.favourite:
+        check_form(screen, printout, score)
+    return screen, printout
 
 
 for seed in range(1, 9):
@@ -431,10 +373,14 @@ check("--storms", "1", *(f"--enter=Twin {n}: run when runners {1 + n % 3}" for n
 
 # Any match can be watched, however dull.
 for number in range(2, 8):
-    assert check("--storms", "1", "--watch", str(number), "--follow", "sly sid")[0].startswith(f"Match {number} of 7,")
-assert "with 0 lead changes" in check("--storms", "1", "--watch", "1")[0]
-assert "dead heat" in check("--seed", "5", "--storms", "2", "--watch", "13", "--follow", "Auntie Pru")[1]
-assert "washout" in check("--seed", "275", "--storms", "17", "--watch", "116", "--follow", "The Major")[1]
+    _, printout = check("--storms", "1", "--watch", str(number), "--follow", "sly sid")
+    assert (printout.match_number, printout.match_count) == (number, 7)
+_, printout = check("--storms", "1", "--watch", "1")
+assert printout.lead_changes == 0
+screen, _ = check("--seed", "5", "--storms", "2", "--watch", "13", "--follow", "Auntie Pru")
+assert "Full time, and it's a dead heat!" in screen.captions_seen
+screen, _ = check("--seed", "275", "--storms", "17", "--watch", "116", "--follow", "The Major")
+assert "Full time, and it's a washout!" in screen.captions_seen
 
 # A followed neighbour is marked in the highlight too, and whether or not they ever run.
 check("--storms", "2", "-e", "Gran: run when clouds 7 and runners 1 or drops 1", "--follow", "gran")
@@ -442,8 +388,8 @@ check("--storms", "1", "-e", "<Rip>: bluff when seconds 3, run when drops 14", "
 
 # Someone who copies by name is filmed following that neighbour: on a bluff, in a crowd, or never.
 for rule in ("bluff when mrs nimbus runs, run when clouds 7", "run when SLY SID runs", "run when Dot runs and runners 3"):
-    check("--storms", "1", "-e", f"Len: {rule}", "--follow", "Len", "--watch", "1")
-    assert any(words.startswith("Freeze it there! Len saw ") for words in Screen("cup.svg").captions().values())
+    screen, _ = check("--storms", "1", "-e", f"Len: {rule}", "--follow", "Len", "--watch", "1")
+    assert any(words.startswith("Freeze it there! Len saw ") for words in screen.captions().values())
 check("-e", "Gran: run when Bald Derek runs and runners 1", "--follow", "Gran", "--watch", "81")
 check("--storms", "1", "-e", "Vi: run when <len> runs", "-e", "<Len>: run when Vi runs", "--follow", "Vi")
 
@@ -459,23 +405,24 @@ for entry_count in [1, 2, 3, 4, 5, 17] * 10:
         rule = "".join(draw.choice([" and ", " or "]) + draw.choice(triggers) for _ in range(draw.choice([0, 2, 3, 6, 30])))
         entrants[" ".join(words) + str(number)] = "run when drops 1" + rule
     followed = draw.choice(list(entrants))
-    printed, screen = film("--storms", "1", "--follow", followed, *(f"--enter={name}: {habit}" for name, habit in entrants.items()))
-    check_lettering(screen, table(printed.split("\n\n")[1]), names_in(printed), followed)
+    screen, printout = film("--storms", "1", "--follow", followed, *(f"--enter={name}: {habit}" for name, habit in entrants.items()))
+    check_lettering(screen, printout)
+    assert printout.favourite == followed
 
 # It takes many films to meet a lead that's gone before there's room for its caption.
 lead_calls = 0
 for seed in range(1, 201):
-    printed, screen = film("--seed", str(seed), "--storms", "4")
-    lead_calls += check_leaders(screen, names_in(printed))
+    screen, printout = film("--seed", str(seed), "--storms", "4")
+    lead_calls += check_leaders(screen, printout.names)
 assert lead_calls > 200, "the pundits have gone quiet about the lead"
 
 # A pigeon that gets the blame is in shot.
-printed, screen = film("--seed", "41")
-assert check_pigeon(screen, names_in(printed)) == names_in(printed).index("Bald Derek")
+screen, printout = film("--seed", "41")
+assert check_pigeon(screen, printout.names) == printout.names.index("Bald Derek")
 
 # So it is in any garden, and when it hits a bluffer who's out for a stroll. Few inquiries blame one.
 fooled = set()
 for seed in range(1, 401):
-    printed, screen = film("--seed", str(seed), "--storms", "1", "-e", "Len: bluff when seconds 2, run when drops 1")
-    fooled.add(check_pigeon(screen, names_in(printed)))
+    screen, printout = film("--seed", str(seed), "--storms", "1", "-e", "Len: bluff when seconds 2, run when drops 1")
+    fooled.add(check_pigeon(screen, printout.names))
 assert len(fooled - {None}) >= 7

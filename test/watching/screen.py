@@ -1,4 +1,5 @@
 """Finds the things in a film, by their classes and props, and says what's on screen when."""
+import functools
 import re
 
 from .svg import SVG, Animation, track, value_at, words_of
@@ -54,6 +55,11 @@ class Screen(Animation):
         shown = self.visible("caption", time)
         assert len(shown) <= 1, "one caption is on top of another"
         return words_of(shown[0]) if shown else ""
+
+    @functools.cached_property
+    def captions_seen(self):
+        """The words of the captions that stay up long enough to be noticed."""
+        return {self.caption(step / 200) for step in range(200)}
 
     def strips(self, mark):
         return [self.parents[use] for use in self.marked[mark][0].iter(SVG + "use")]
