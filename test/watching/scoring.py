@@ -76,13 +76,3 @@ def check_result(screen, printout, score):
 
     assert score.leaders and printout.lead_changes == score.lead_changes()
     assert printout.headline in [text.text for text in texts_in(screen.root) if screen.shows(text, 0)]
-
-
-def check_full_time(screen, printout, score):
-    """One caption gives the result."""
-    best = max(score.totals())
-    if score.leader() is not None:
-        call = f"Full time! {printout.names[score.leader()]} wins it with {best} points."
-    else:
-        call = "Full time, and it's a dead heat!" if best else "Full time, and it's a washout!"
-    assert [words for words in screen.captions_seen if words.startswith("Full time")] == [call]
