@@ -70,9 +70,21 @@ def watch_copiers():
     check("--storms", "1", "-e", "Vi: run when <len> runs", "-e", "<Len>: run when Vi runs", "--follow", "Vi")
 
 
+def watch_mixed_rules():
+    """A caption names a copied neighbour only if they're in the `or` part that sent the witness."""
+    for rule, who in (
+        ("runners 3 or Dot runs and drops 9", "3 neighbours"),
+        ("Dot runs and drops 9 or runners 3", "3 neighbours"),
+        ("Dot runs and runners 3 and clouds 9 or runners 3", "Dot and 2 others"),
+    ):
+        screen, _ = check("--seed", "2", "--storms", "1", "-e", f"Len: run when {rule}")
+        assert f"Freeze it there! Len saw {who} on the move." in screen.captions_seen
+
+
 if __name__ == "__main__":
     watch_highlights()
     watch_entrants()
     watch_chosen_matches()
     watch_favourites()
     watch_copiers()
+    watch_mixed_rules()

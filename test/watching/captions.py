@@ -25,15 +25,15 @@ def check_full_time(screen, printout, score):
     assert [words for words in screen.captions_seen if words.startswith("Full time")] == [call]
 
 
-def copied_in(rule, runners):
-    return [name for name in runners if f"{name} runs" in re.split(" and | or ", rule)]
+def copied_in(part, runners):
+    return [name for name in runners if f"{name} runs" in part.split(" and ")]
 
 
-def crowd(runners, rule):
-    """What a caption calls the runners whom someone with this rule followed."""
+def crowd(runners, part):
+    """What a caption calls the runners whom someone followed, if this `or` part sent them."""
     if len(runners) < 3:
         return " and ".join(runners)
-    copied = copied_in(rule, runners)
+    copied = copied_in(part, runners)
     if not copied:
         return f"{len(runners)} neighbours"
     others = len(runners) - len(copied)

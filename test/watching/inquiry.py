@@ -4,6 +4,7 @@ import math
 from .captions import copied_in, crowd
 from .plan import check_plan, is_behind_sheet
 from .screen import PEGS, props
+from .senses import part_that_sent
 from .svg import SVG, corners
 
 
@@ -46,9 +47,23 @@ def sets_off_to_bluff(screen, garden, thaw):
     return any(screen.shows(tune, time) for tune in props(figure, "whistling"))
 
 
+def testimony(screen, printout, witness, seen, time, is_bluff):
+    """What the caption on a freeze frame should say, given the gardens that its sight lines reach."""
+    name, runners = printout.names[witness], [printout.names[garden] for garden in seen]
+    clauses = printout.habits[name].split(", ")  # A bluff is printed first.
+    rule = clauses[0 if is_bluff else -1].split("when ", 1)[1]
+    part = part_that_sent(screen, rule, witness, runners, time)
+    deeds = {deed(screen, garden, time) for garden in seen}
+    why = f"saw {crowd(runners, part)} {deeds.pop() if len(deeds) == 1 else 'on the move'}"
+    if is_bluff:
+        ruse = "strolled out with an empty basket"
+        why = f"{why}, and {ruse}" if copied_in(part, runners) else ruse
+    return f"Freeze it there! {name} {why}."
+
+
 def check_witnesses(screen, printout, culprit):
     """Sight lines join the heads of those whom the caption names, and lead back to the culprit."""
-    names, plans = printout.names, {}
+    plans = {}
     for line in screen.root.iterfind(f".//{SVG}path[@stroke='#ffe600']"):
         plans.setdefault(screen.parents[line], []).append(line)
     assert len(plans) == min(printout.follower_count, 4)
@@ -65,14 +80,8 @@ def check_witnesses(screen, printout, culprit):
         spots = [screen.feet(garden, time) for garden in screen.gardens]
         (witness,) = {spots.index(eye) for eye, _ in gazes}
         seen = [spots.index(runner) for _, runner in gazes]
-        runners = [names[each] for each in seen]
-        is_bluff = sets_off_to_bluff(screen, witness, thawed)
-        rule = printout.habits[names[witness]].split(", ")[0 if is_bluff else -1].split("when ", 1)[1]
-        deeds = {deed(screen, runner, time) for runner in seen}
-        why = f"saw {crowd(runners, rule)} {deeds.pop() if len(deeds) == 1 else 'on the move'}"
-        if is_bluff:
-            why = f"{why}, and " * bool(copied_in(rule, runners)) + "strolled out with an empty basket"
-        assert screen.caption(time) == f"Freeze it there! {names[witness]} {why}.", (screen.caption(time), why)
+        words = testimony(screen, printout, witness, seen, time, sets_off_to_bluff(screen, witness, thawed))
+        assert screen.caption(time) == words, (screen.caption(time), words)
         for runner in seen:
             assert not is_behind_sheet(screen, screen.feet(witness, time), screen.feet(runner, time), time)
         assert witness not in running and running & set(seen)

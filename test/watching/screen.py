@@ -44,6 +44,10 @@ class Screen(Animation):
         """This garden's piece of the scoreboard."""
         return self.parents[self.marked[f"g{garden}-score"][0]]
 
+    def clouds(self):
+        """Each is a group of puffs, whose origin is its leading edge."""
+        return [group for group in self.ground.iter(SVG + "g") if group.get("fill", "").startswith("rgb(")]
+
     def gardens_with(self, mark, time):
         return [garden for garden in self.gardens if self.visible(f"g{garden}-{mark}", time)]
 
@@ -72,6 +76,14 @@ class Screen(Animation):
         """A time just after each change of the clock."""
         times = {time for strip in self.strips("clock") for time in track(strip).times}
         return sorted(time + 1e-7 for time in times if time < 1)
+
+    @functools.cached_property
+    def first_times(self):
+        """When each moment of the match is first shown."""
+        times = {}
+        for time in self.ticks():
+            times.setdefault(self.number("clock", time), time)
+        return times
 
     def item(self, garden, peg, time):
         """Where the item is shown, and whether it's shown as wet."""

@@ -2,12 +2,11 @@
 import math
 
 from .screen import GARDEN_DEPTH, props
-from .svg import SVG
 
 
 def check_clouds(screen, names):
     """While a cloud is blamed, the sky is in shot, and a cloud is seen over whoever blamed it."""
-    clouds = [group for group in screen.ground.iter(SVG + "g") if group.get("fill", "").startswith("rgb(")]
+    clouds = screen.clouds()
 
     def is_seen_over(puff, garden, time):
         x, y = screen.on_ground(puff, time)
