@@ -13,6 +13,17 @@ fn expect_printout(arguments: Str, file: Str, excerpt: Str) {
   expect excerpt.lines().filter(line => not stdout.lines().has(line)) == []
 }
 
+// Checks that the command is refused, and that it prints and saves nothing else.
+fn expect_refusal(arguments: Str, reason: Str) {
+  with_tool(() => {
+    expect run_command(arguments)
+      == CommandResult { exit_code: 2, stderr: "laundry-cup: {reason}\n" }
+    expect scenarios.read_file("laundry-cup.svg") is none
+  })
+}
+
+// Playing a season
+
 test "the same seed gives the same season, and another seed another" with scenarios {
   with_tool(() => {
     first = run_command("--storms 1 --seed 5")
@@ -31,6 +42,79 @@ test "a season has 12 storms, or as many as are asked for" with scenarios {
   })
 }
 
+test "a season needs a storm" with scenarios {
+  expect_refusal("--storms 0", "--storms: has to be 1 or more (see --help)")
+}
+
+test "every lead change counts toward the highlight, however short the lead" with scenarios {
+  expect_printout(
+    "--seed 131 --storms 12",
+    "short_leads.txt",
+    "HIGHLIGHT: Match 43 of 84, with 7 lead changes",
+  )
+
+  // Sly Sid takes three leads, and Bald Derek has each back within three tenths of a second.
+  changes = season.play_season(regulars.field_with([]), 131, 12).highlight.lead_changes
+  (pru, sid, derek) = (2, 4, 6)
+  expect changes.map(change => (change.moment, change.to))
+    == [(188, sid), (190, derek), (194, sid), (197, derek), (200, sid), (203, derek), (229, pru)]
+}
+
+test "the help shows how to follow and to watch" with scenarios {
+  with_tool(() => {
+    help = run_command("--help").stdout
+    expect help.contains("--follow NAME") and help.contains("--watch WHICH")
+  })
+}
+
+test "the help shows how to copy a neighbour" with scenarios {
+  with_tool(() => { expect run_command("--help").stdout.contains("NAME runs") })
+}
+
+// The film
+
+test "the highlight is saved where it's asked for" with scenarios {
+  with_tool(() => {
+    expect run_command("--storms 1").exit_code == 0
+    expect run_command("--storms 1 -o again.svg").exit_code == 0
+    svg = scenarios.read_file("laundry-cup.svg") else ""
+    expect svg.starts_with("<svg xmlns=") and scenarios.read_file("again.svg") == svg
+  })
+}
+
+test "a film that can't be saved is a failure" with scenarios {
+  with_tool(() => {
+    expect run_command("--storms 1 -o nowhere/cup.svg") == CommandResult {
+      exit_code: 1,
+      stderr: "laundry-cup: can't save the highlight: \"nowhere/cup.svg\": no such file or folder\n",
+    }
+  })
+}
+
+test "Sly Sid isn't said to be in front once he has lost the lead" with scenarios {
+  with_tool(() => {
+    expect run_command("--seed 131").exit_code == 0
+    svg = scenarios.read_file("laundry-cup.svg") else panic("it was saved")
+    is_said = svg.contains("And now Sly Sid is in front! Bald Derek has been hung out to dry.")
+    expect not is_said
+  })
+}
+
+test "a long habit isn't shrunk to a smear in the film" with scenarios {
+  habit = "bluff when seconds 4, run carefully when clouds 7 and runners 1 or Bald Derek runs and "
+    + "clouds 6 or drops 3"
+  with_tool(() => {
+    expect run_command("--storms 1 -e 'Gran: {habit}'").exit_code == 0
+    svg = scenarios.read_file("laundry-cup.svg") else panic("it was saved")
+    drawn = svg.split_text("font-size='").filter(text => text.contains(">bluff when seconds 4"))
+    sizes = drawn.filter_map(text => text.cut('\'').0.to_float())
+    expect sizes.size == 2
+    expect sizes.filter(size => size < 8.0) == []
+  })
+}
+
+// Entering a neighbour
+
 test "an entrant joins the league, and plays by their own rule" with scenarios {
   with_tool(() => {
     lines = run_command("--storms 1 --enter 'Gran: run when seconds 999'").stdout.lines()
@@ -46,30 +130,29 @@ test "everyone who's entered plays" with scenarios {
   })
 }
 
-test "a wrong command line is refused" with scenarios {
-  with_tool(() => {
-    expect run_command("--storms 0").exit_code == 2
-    expect run_command("-e 'dot: run when drops 1'")
-      == CommandResult { exit_code: 2, stderr: "laundry-cup: dot already lives on the terrace\n" }
-    expect run_command("-e 'Gran: run when clouds 10'") == CommandResult {
-      exit_code: 2,
-      stderr: "laundry-cup: can't enter 'Gran: run when clouds 10': clouds get no darker than 9\n",
-    }
-  })
+test "a long habit is printed whole" with scenarios {
+  expect_printout(
+    "--seed 1 --storms 1 -e 'Gran: bluff when seconds 4, run carefully when clouds 7 and runners 1 or Bald Derek runs and clouds 6 or drops 3'",
+    "long_habit.txt",
+    """
+      #  Neighbour     Points  Played  Won  Soaked  Splashes  Stampedes  Habit
+      4  Gran          11,087       8    1      17         0          1  bluff when seconds 4, run carefully when clouds 7 and runners 1 or Bald Derek runs and clouds 6 or drops 3
+      """,
+  )
 }
 
-test "the highlight is saved where it's asked for" with scenarios {
-  with_tool(() => {
-    expect run_command("--storms 1").exit_code == 0
-    expect run_command("--storms 1 -o again.svg").exit_code == 0
-    svg = scenarios.read_file("laundry-cup.svg") else ""
-    expect svg.starts_with("<svg xmlns=") and scenarios.read_file("again.svg") == svg
-    expect run_command("--storms 1 -o nowhere/cup.svg") == CommandResult {
-      exit_code: 1,
-      stderr: "laundry-cup: can't save the highlight: \"nowhere/cup.svg\": no such file or folder\n",
-    }
-  })
+test "an entrant can't have a regular's name" with scenarios {
+  expect_refusal("-e 'dot: run when drops 1'", "dot already lives on the terrace")
 }
+
+test "a wrong entry is quoted, with what's wrong with it" with scenarios {
+  expect_refusal(
+    "-e 'Gran: run when clouds 10'",
+    "can't enter 'Gran: run when clouds 10': clouds get no darker than 9",
+  )
+}
+
+// Following a neighbour
 
 test "a favourite's form comes after the usual results, and its totals agree with the league"
     with scenarios {
@@ -93,44 +176,6 @@ test "a favourite's form comes after the usual results, and its totals agree wit
   )
 }
 
-// Checks that the command is refused, and that it prints and saves nothing else.
-fn expect_refusal(arguments: Str, reason: Str) {
-  with_tool(() => {
-    expect run_command(arguments)
-      == CommandResult { exit_code: 2, stderr: "laundry-cup: {reason}\n" }
-    expect scenarios.read_file("laundry-cup.svg") is none
-  })
-}
-
-test "a stranger can't be followed" with scenarios {
-  expect_refusal(
-    "--storms 1 --follow Gran",
-    "can't follow 'Gran': nobody of that name lives on the terrace",
-  )
-}
-
-test "the chosen match is printed in place of the highlight" with scenarios {
-  expect_printout(
-    "--seed 1 --storms 1 --watch 1",
-    "watch_number.txt",
-    "REPLAY: Match 1 of 7, with 0 lead changes",
-  )
-}
-
-test "the worst match is the one in which most was lost" with scenarios {
-  expect_printout(
-    "--seed 20 --storms 1 --follow 'sly  sid' --watch worst",
-    "watch_worst.txt",
-    """
-      REPLAY: Match 2 of 7, with 1 lead change
-
-      Match  Garden  Place  Points   Rain  Pool   Ran  Because  Saw
-          1       7     =3       0  2,312     0  18.8  drops 2  -
-          2       6     =3       0  2,314     0  18.8  drops 2  -
-      """,
-  )
-}
-
 test "a repeated part's matches go to its first row" with scenarios {
   expect_printout(
     "--seed 3 --storms 1 -e 'Vi: run carefully when runners 1 and seconds 12 or seconds 12 or runners 2 or seconds 12' --follow Vi --watch best",
@@ -143,22 +188,6 @@ test "a repeated part's matches go to its first row" with scenarios {
       seconds 12                      0    0       0     0     0        -
       never                           0    0       0     0     0        -
       all                             8    0  13,389     0     0    1,673
-      """,
-  )
-}
-
-test "of the matches with the best place, the best is the one with the most points" with scenarios {
-  expect_printout(
-    "--seed 3 --storms 1 -e 'Vi: run carefully when runners 1 and seconds 12 or seconds 12 or runners 2 or seconds 12' --follow Vi --watch best",
-    "repeated_part.txt",
-    """
-      REPLAY: Match 7 of 8, with 0 lead changes
-
-      Match  Garden  Place  Points  Rain  Pool   Ran  Because     Saw
-          1       5      2   1,809     0     0  12.0  seconds 12  -
-          3       3     =2   1,783     0     0  12.0  seconds 12  -
-          5       1      2   1,763     0     0  12.0  seconds 12  -
-          7       7      2   1,847     0     0  12.0  seconds 12  -
       """,
   )
 }
@@ -179,6 +208,53 @@ test "someone who only ever bluffs never ran" with scenarios {
   )
 }
 
+test "a stranger can't be followed" with scenarios {
+  expect_refusal(
+    "--storms 1 --follow Gran",
+    "can't follow 'Gran': nobody of that name lives on the terrace",
+  )
+}
+
+// Watching a match
+
+test "the chosen match is printed in place of the highlight" with scenarios {
+  expect_printout(
+    "--seed 1 --storms 1 --watch 1",
+    "watch_number.txt",
+    "REPLAY: Match 1 of 7, with 0 lead changes",
+  )
+}
+
+test "of the matches with the best place, the best is the one with the most points" with scenarios {
+  expect_printout(
+    "--seed 3 --storms 1 -e 'Vi: run carefully when runners 1 and seconds 12 or seconds 12 or runners 2 or seconds 12' --follow Vi --watch best",
+    "repeated_part.txt",
+    """
+      REPLAY: Match 7 of 8, with 0 lead changes
+
+      Match  Garden  Place  Points  Rain  Pool   Ran  Because     Saw
+          1       5      2   1,809     0     0  12.0  seconds 12  -
+          3       3     =2   1,783     0     0  12.0  seconds 12  -
+          5       1      2   1,763     0     0  12.0  seconds 12  -
+          7       7      2   1,847     0     0  12.0  seconds 12  -
+      """,
+  )
+}
+
+test "the worst match is the one in which most was lost" with scenarios {
+  expect_printout(
+    "--seed 20 --storms 1 --follow 'sly  sid' --watch worst",
+    "watch_worst.txt",
+    """
+      REPLAY: Match 2 of 7, with 1 lead change
+
+      Match  Garden  Place  Points   Rain  Pool   Ran  Because  Saw
+          1       7     =3       0  2,312     0  18.8  drops 2  -
+          2       6     =3       0  2,314     0  18.8  drops 2  -
+      """,
+  )
+}
+
 test "a match that there isn't can't be watched" with scenarios {
   which = each("15", "0", "-1", "99999999999999999999", "1.5", "last", "")
   expect_refusal(
@@ -195,30 +271,7 @@ test "there's no best or worst match unless someone is followed" with scenarios 
   )
 }
 
-test "the help shows how to follow and to watch" with scenarios {
-  with_tool(() => {
-    help = run_command("--help").stdout
-    expect help.contains("--follow NAME") and help.contains("--watch WHICH")
-  })
-}
-
-test "the help shows how to copy a neighbour" with scenarios {
-  with_tool(() => { expect run_command("--help").stdout.contains("NAME runs") })
-}
-
-test "a stranger can't be copied" with scenarios {
-  expect_refusal(
-    "-e 'Gran: run when Derek runs'",
-    "Gran can't copy 'Derek': nobody of that name lives on the terrace",
-  )
-}
-
-test "nobody can copy themselves" with scenarios {
-  expect_refusal(
-    "-e 'Gran: bluff when GRAN runs, run when drops 1'",
-    "Gran can't copy 'GRAN': nobody can copy themselves",
-  )
-}
+// Copying a neighbour by name
 
 test "someone who copies Bald Derek runs when they see him go" with scenarios {
   expect_printout(
@@ -291,6 +344,38 @@ test "two entrants can wait for each other, and both get soaked" with scenarios 
   )
 }
 
+test "a stranger can't be copied" with scenarios {
+  expect_refusal(
+    "-e 'Gran: run when Derek runs'",
+    "Gran can't copy 'Derek': nobody of that name lives on the terrace",
+  )
+}
+
+test "nobody can copy themselves" with scenarios {
+  expect_refusal(
+    "-e 'Gran: bluff when GRAN runs, run when drops 1'",
+    "Gran can't copy 'GRAN': nobody can copy themselves",
+  )
+}
+
+test "a name with 'and' in it can't be copied, and the refusal says why" with scenarios {
+  expect_refusal(
+    "-e 'Gran: run when Tom and Jerry runs' -e 'Tom and Jerry: run when drops 1'",
+    "can't enter 'Gran: run when Tom and Jerry runs': expected a trigger such as 'drops 2', but "
+      + "found 'tom'. A name with 'and', 'or' or a comma in it can't be used in a trigger",
+  )
+}
+
+test "a name with a comma in it can't be copied, and the refusal says why" with scenarios {
+  expect_refusal(
+    "-e 'Smith, Jr: run when drops 1' -e 'Gran: run when drops 2 or Smith, Jr runs'",
+    "can't enter 'Gran: run when drops 2 or Smith, Jr runs': expected a trigger such as 'drops 2', "
+      + "but found 'smith'. A name with 'and', 'or' or a comma in it can't be used in a trigger",
+  )
+}
+
+// Whom a copier has followed
+
 test "the inquiry doesn't blame someone whom a copier didn't need" with scenarios {
   rule = each("Bald Derek runs", "Bald Derek runs and runners 1")
   with_tool(() => {
@@ -344,68 +429,5 @@ test "a name that is written twice counts once, and the highest count has to be 
           1       6      5   1,608      0   642  18.2  Dot runs and Dot runs and runners 1 and runners 2  Sly Sid, The Major, Mrs Nimbus, Dot
           3       4      1   2,147      0     0  16.8  Dot runs and Dot runs and runners 1 and runners 2  Dot, Nervous Nell
       """,
-  )
-}
-
-test "every lead change counts toward the highlight, however short the lead" with scenarios {
-  expect_printout(
-    "--seed 131 --storms 12",
-    "short_leads.txt",
-    "HIGHLIGHT: Match 43 of 84, with 7 lead changes",
-  )
-
-  // Sly Sid takes three leads, and Bald Derek has each back within three tenths of a second.
-  changes = season.play_season(regulars.field_with([]), 131, 12).highlight.lead_changes
-  (pru, sid, derek) = (2, 4, 6)
-  expect changes.map(change => (change.moment, change.to))
-    == [(188, sid), (190, derek), (194, sid), (197, derek), (200, sid), (203, derek), (229, pru)]
-}
-
-test "Sly Sid isn't said to be in front once he has lost the lead" with scenarios {
-  with_tool(() => {
-    expect run_command("--seed 131").exit_code == 0
-    svg = scenarios.read_file("laundry-cup.svg") else panic("it was saved")
-    is_said = svg.contains("And now Sly Sid is in front! Bald Derek has been hung out to dry.")
-    expect not is_said
-  })
-}
-
-test "a long habit is printed whole" with scenarios {
-  expect_printout(
-    "--seed 1 --storms 1 -e 'Gran: bluff when seconds 4, run carefully when clouds 7 and runners 1 or Bald Derek runs and clouds 6 or drops 3'",
-    "long_habit.txt",
-    """
-      #  Neighbour     Points  Played  Won  Soaked  Splashes  Stampedes  Habit
-      4  Gran          11,087       8    1      17         0          1  bluff when seconds 4, run carefully when clouds 7 and runners 1 or Bald Derek runs and clouds 6 or drops 3
-      """,
-  )
-}
-
-test "a long habit isn't shrunk to a smear in the film" with scenarios {
-  habit = "bluff when seconds 4, run carefully when clouds 7 and runners 1 or Bald Derek runs and "
-    + "clouds 6 or drops 3"
-  with_tool(() => {
-    expect run_command("--storms 1 -e 'Gran: {habit}'").exit_code == 0
-    svg = scenarios.read_file("laundry-cup.svg") else panic("it was saved")
-    drawn = svg.split_text("font-size='").filter(text => text.contains(">bluff when seconds 4"))
-    sizes = drawn.filter_map(text => text.cut('\'').0.to_float())
-    expect sizes.size == 2
-    expect sizes.filter(size => size < 8.0) == []
-  })
-}
-
-test "copying a name with 'and' in it is refused, with the reason why it can't be" with scenarios {
-  expect_refusal(
-    "-e 'Gran: run when Tom and Jerry runs' -e 'Tom and Jerry: run when drops 1'",
-    "can't enter 'Gran: run when Tom and Jerry runs': expected a trigger such as 'drops 2', but "
-      + "found 'tom'. A name with 'and', 'or' or a comma in it can't be used in a trigger",
-  )
-}
-
-test "so is copying a name with a comma in it" with scenarios {
-  expect_refusal(
-    "-e 'Smith, Jr: run when drops 1' -e 'Gran: run when drops 2 or Smith, Jr runs'",
-    "can't enter 'Gran: run when drops 2 or Smith, Jr runs': expected a trigger such as 'drops 2', "
-      + "but found 'smith'. A name with 'and', 'or' or a comma in it can't be used in a trigger",
   )
 }
