@@ -145,10 +145,24 @@ test "an entrant can't have a regular's name" with scenarios {
   expect_refusal("-e 'dot: run when drops 1'", "dot already lives on the terrace")
 }
 
+test "two entrants can't share a name, even in different case" with scenarios {
+  expect_refusal(
+    "-e 'Gran: run when drops 1' -e 'gran: run when drops 2'",
+    "gran already lives on the terrace",
+  )
+}
+
 test "a wrong entry is quoted, with what's wrong with it" with scenarios {
   expect_refusal(
     "-e 'Gran: run when clouds 10'",
     "can't enter 'Gran: run when clouds 10': clouds get no darker than 9",
+  )
+}
+
+test "a habit can't be just a bluff" with scenarios {
+  expect_refusal(
+    "-e 'Gran: bluff when clouds 3'",
+    "can't enter 'Gran: bluff when clouds 3': even a bluffer needs a 'run when ...'",
   )
 }
 
@@ -208,6 +222,19 @@ test "someone who only ever bluffs never ran" with scenarios {
   )
 }
 
+test "a name with 'and' in it can be entered and followed" with scenarios {
+  expect_printout(
+    "--seed 9 --storms 1 -e 'Tom and Jerry: run carefully when drops 2' --follow 'tom AND jerry' --watch best",
+    "follow_name_with_and.txt",
+    """
+      #  Neighbour      Points  Played  Won  Soaked  Splashes  Stampedes  Habit
+      7  Tom and Jerry   8,818       8    0      28         0          0  run carefully when drops 2
+
+      FORM: Tom and Jerry
+      """,
+  )
+}
+
 test "a stranger can't be followed" with scenarios {
   expect_refusal(
     "--storms 1 --follow Gran",
@@ -251,6 +278,51 @@ test "the worst match is the one in which most was lost" with scenarios {
       Match  Garden  Place  Points   Rain  Pool   Ran  Because  Saw
           1       7     =3       0  2,312     0  18.8  drops 2  -
           2       6     =3       0  2,314     0  18.8  drops 2  -
+      """,
+  )
+}
+
+test "a watched match can have no stampede" with scenarios {
+  expect_printout(
+    "--seed 101 --storms 1 --watch 5",
+    "no_stampede.txt",
+    "INQUIRY: Sly Sid went first, but nobody followed.",
+  )
+}
+
+test "a watched match can be a dead heat, in which first place is shared and isn't a win"
+    with scenarios {
+  expect_printout(
+    "--seed 5 --storms 2 --follow 'Auntie Pru' --watch 13",
+    "dead_heat.txt",
+    """
+      Garden  Neighbour     Points  Washing
+           3  Auntie Pru      2294  sock 197, sock 200, sheet 612, shirt 418, pants 213, sheet 654
+           5  Mrs Nimbus      2294  sock 184, sheet 567, sock 194, sheet 597, pants 248, shirt 504
+
+      Match  Garden  Place  Points   Rain  Pool   Ran  Because                 Saw
+          6       1      1   1,811      0     0  14.0  clouds 6 and runners 1  Mrs Nimbus
+         13       3     =1   2,294      0     0  18.2  clouds 6 and runners 1  Mrs Nimbus
+
+      Because                 Matches  Won  Points   Rain   Pool  Average
+      all                          14    1  21,128  6,488  4,213    1,509
+      """,
+  )
+}
+
+test "a watched match can be a washout" with scenarios {
+  expect_printout(
+    "--seed 275 --storms 17 --watch 116",
+    "washout.txt",
+    """
+      Garden  Neighbour     Points  Washing
+           1  Bald Derek         0  pants rain, sock rain, sock rain, sheet rain, sheet rain, shirt rain
+           2  Auntie Pru         0  sheet rain, sheet rain, sock rain, sock rain, shirt pool, pants pool
+           3  Mrs Nimbus         0  sock rain, sheet rain, sock rain, pants rain, shirt rain, sheet rain
+           4  Dot                0  shirt rain, sock rain, sheet rain, pants rain, sheet rain, sock rain
+           5  Nervous Nell       0  sheet rain, sock rain, sheet rain, shirt rain, sock rain, pants rain
+           6  The Major          0  sheet rain, sock rain, shirt rain, sock rain, pants rain, sheet pool
+           7  Sly Sid            0  sock rain, pants rain, sock rain, shirt rain, sheet rain, sheet rain
       """,
   )
 }
@@ -416,6 +488,19 @@ test "a bluff follows just the named neighbour who meets its count" with scenari
     "--seed 1 --storms 1 -e 'Gran: bluff when Mrs Nimbus runs and runners 1, run when drops 2' --follow Gran --watch 2",
     "bluff_name_meets_count.txt",
     "INQUIRY: Sly Sid started it with an empty basket, and 2 neighbours followed.",
+  )
+}
+
+test "whom they followed goes by the part that sent them, even if a later part also held"
+    with scenarios {
+  expect_printout(
+    "--seed 6 --storms 1 -e 'Gran: run when runners 2 or Dot runs' --follow Gran",
+    "later_part_holds.txt",
+    """
+      Match  Garden  Place  Points   Rain  Pool   Ran  Because    Saw
+          7       2      7   1,019    630   654  18.3  Dot runs   Dot
+          8       1      8       0  1,464   888  19.2  runners 2  Sly Sid, Dot, Nervous Nell
+      """,
   )
 }
 
