@@ -15,8 +15,18 @@ const tolerable_delays = [0, 500, 1000]
 pub type Pundit = peg | les
 pub data Caption { span: Span, pundit: Pundit, words: Text }
 
-// When remarks clash, the news that's earlier in this list wins.
-type News = start | decider | splash | lead | panic | outing | colour
+// When remarks clash, the lower rank wins, and then the earlier moment.
+table News   | rank: Int {
+  start      | 1  // of the stampede
+  decider    | 2  // the last lead change
+  splash     | 3
+  lead       | 4
+  follower   | 5
+  downpour   | 5
+  lost_wash  | 5
+  unprompted | 6  // any other outing
+  colour     | 7
+}
 
 data Remark {
   moment: Int,
@@ -50,76 +60,71 @@ fn sighting(game: Match, outing: Outing) -> Text {
   "saw {runners_names(game, outing)} {runners_deed(game, outing)}"
 }
 
-fn is_copying(outing: Outing) -> Bool { outing.decision.reason.any(trigger => trigger is :runs(_)) }
-
-// Of several triggers, the runners are the most newsworthy, then a drop, and the time the least.
-fn is_cloud_blamed(outing: Outing) -> Bool {
-  decision = outing.decision
-  not decision.is_bluff
-    and decision.followed.is_empty()
-    and decision.reason.any(trigger => trigger is :at_least(:clouds, _))
-    and not decision.reason.any(trigger => trigger is :at_least(:drops, _))
+// The one reason that the pundits give for an outing.
+pub table Motive | is_overhead: Bool {
+  copied_bluff   | false  // on seeing a neighbour whom they name
+  bluff          | false
+  runners        | false
+  pigeon         | true
+  drop           | false
+  cloud          | true
+  clock          | false
 }
 
-fn is_pigeon_blamed(game: Match, outing: Outing) -> Bool {
+// Several triggers may have sent them, so the motives are tried from the most newsworthy down.
+pub fn motive(game: Match, outing: Outing) -> Motive {
   decision = outing.decision
-  not decision.is_bluff
-    and decision.followed.is_empty()
-    and decision.reason.any(trigger => trigger is :at_least(:drops, _))
-    and game.conditions.storm.exposures[outing.garden].pigeon == outing.moment
-}
+  if decision.is_bluff {
+    return if decision.reason.any(trigger => trigger is :runs(_)) { :copied_bluff } else { :bluff }
+  }
 
-// Whether their motive points to something overhead.
-pub fn is_sky_blamed(game: Match, outing: Outing) -> Bool {
-  is_cloud_blamed(outing) or is_pigeon_blamed(game, outing)
+  if not decision.followed.is_empty() { return :runners }
+  if decision.reason.any(trigger => trigger is :at_least(:drops, _)) {
+    pigeon = game.conditions.storm.exposures[outing.garden].pigeon
+    return if pigeon == outing.moment { :pigeon } else { :drop }
+  }
+
+  if decision.reason.any(trigger => trigger is :at_least(:clouds, _)) { :cloud } else { :clock }
 }
 
 // Says why someone set off, as in "felt a drop".
-pub fn motive(game: Match, outing: Outing) -> Text {
-  decision = outing.decision
-  if decision.is_bluff {
-    ruse = "strolled out with an empty basket"
-    return if is_copying(outing) { "{sighting(game, outing)}, and {ruse}" } else { ruse }
+pub fn motive_text(game: Match, outing: Outing) -> Text {
+  match motive(game, outing) {
+    :copied_bluff => "{sighting(game, outing)}, and strolled out with an empty basket"
+    :bluff => "strolled out with an empty basket"
+    :runners => sighting(game, outing)
+    :pigeon => "mistook a pigeon's offering for rain"
+    :drop => "felt a drop"
+    :cloud => "didn't like the look of that cloud"
+    :clock => "went by the clock"
   }
-
-  if not decision.followed.is_empty() { return sighting(game, outing) }
-  if is_cloud_blamed(outing) { return "didn't like the look of that cloud" }
-  if is_pigeon_blamed(game, outing) { return "mistook a pigeon's offering for rain" }
-  if decision.reason.any(trigger => trigger is :at_least(:drops, _)) { return "felt a drop" }
-  "went by the clock"
 }
 
 // The wordings take turns, so that a joke isn't told twice running.
 fn one_of(turn: Int, wordings: [Text]) -> Text { wordings[turn % wordings.size] }
 
+fn outing_news(report: Report, outing: Outing) -> News {
+  if report.stampede?.start == outing { return :start }
+  if outing.decision.followed.is_empty() { :unprompted } else { :follower }
+}
+
 fn outing_remark(report: Report, outing: Outing) -> Remark {
   name = report.game.players[outing.garden].name
-  why = motive(report.game, outing)
+  why = motive_text(report.game, outing)
   turn = report.game.outings.count(other => other.moment < outing.moment)
-  is_following = not outing.decision.followed.is_empty()
-  words = if outing.decision.is_bluff and is_copying(outing) {
-    "{name} {why}! Oh, that's cynical."
-  } else if outing.decision.is_bluff {
-    "{name} is off to the line... with an empty basket! Oh, that's cynical."
-  } else if is_following {
-    one_of(turn, [
+  words = match motive(report.game, outing) {
+    :copied_bluff => "{name} {why}! Oh, that's cynical."
+    :bluff => "{name} is off to the line... with an empty basket! Oh, that's cynical."
+    :runners => one_of(turn, [
       "{name} {why}, and isn't stopping to ask why!",
       "{name} {why}. It's spreading, Les!",
       "Panic! {name} {why}.",
     ])
-  } else {
-    one_of(turn, ["{name} {why}, and is away!", "There goes {name}, who {why}!"])
+    :pigeon | :drop | :cloud | :clock =>
+      one_of(turn, ["{name} {why}, and is away!", "There goes {name}, who {why}!"])
   }
 
-  news: News = if report.stampede?.start == outing {
-    :start
-  } else if is_following {
-    :panic
-  } else {
-    :outing
-  }
-
-  Remark { moment: outing.moment, news, pundit: :peg, words }
+  Remark { moment: outing.moment, news: outing_news(report, outing), pundit: :peg, words }
 }
 
 // Returns what's worth saying about one garden at one moment, apart from its outings.
@@ -150,7 +155,7 @@ fn incident(game: Match, garden: Int, now: Int) -> (News, Text)? {
       "Heartbreaking."
     }
 
-    return (:panic, "{name} has lost the lot, down to the last sock. {excuse}")
+    return (:lost_wash, "{name} has lost the lot, down to the last sock. {excuse}")
   }
 
   if after.activity == :indoors and before.activity != :indoors {
@@ -194,7 +199,7 @@ fn remarks(report: Report) -> List<Remark> {
   rain = "Here comes the rain! {game.players[0].name}'s end gets it first."
   all.push(Remark {
     moment: game.conditions.storm.downpour,
-    news: :panic,
+    news: :downpour,
     pundit: :peg,
     words: rain,
   })
@@ -205,7 +210,7 @@ fn remarks(report: Report) -> List<Remark> {
 // Fits as many remarks into the live part of the film as can be read, the biggest news first.
 pub fn live(report: Report, reel: Film, play_span: Span) -> List<Caption> {
   var captions = List<Caption>()
-  for remark in remarks(report).sorted_by(remark => (Int(remark.news), remark.moment)) {
+  for remark in remarks(report).sorted_by(remark => (remark.news.rank, remark.moment)) {
     for delay in tolerable_delays {
       start = reel.time_of(remark.moment) + delay
       is_clear = captions.all(other => (other.span.start - start).abs() >= reading_time)
@@ -254,7 +259,7 @@ pub fn why_they_ran(game: Match, garden: Int) -> Text {
   run = game.real_run(garden)
     else return "{player.name} never ran, Peg. Still waiting for '{player.habit.run.text()}'."
 
-  "{player.name} {motive(game, run)}, and ran at {results.clock_text(run.moment)} "
+  "{player.name} {motive_text(game, run)}, and ran at {results.clock_text(run.moment)} "
     + "on '{habits.group_text(run.decision.reason)}'."
 }
 

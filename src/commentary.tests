@@ -24,12 +24,27 @@ test "the pundits give the real reason for an outing" {
   conditions.storm.exposures[0].pigeon = 35
   rules = ["run when drops 1", "run when drops 1", "run when clouds 9", "run when seconds 1"]
   game = play.play(conditions, helpers.players_with(rules))
-  expect game.outings.sorted_by(outing => outing.garden).map(outing => motive(game, outing)) == [
-    "mistook a pigeon's offering for rain",
-    "felt a drop",
-    "didn't like the look of that cloud",
-    "went by the clock",
-  ]
+  expect game.outings.sorted_by(outing => outing.garden).map(outing => motive_text(game, outing))
+    == [
+      "mistook a pigeon's offering for rain",
+      "felt a drop",
+      "didn't like the look of that cloud",
+      "went by the clock",
+    ]
+}
+
+test "of several triggers, the runners are given as the motive, then a drop, and then a cloud" {
+  (rule, expected) = each(
+    ("seconds 1 and clouds 1 and drops 1 and runners 1", Motive.runners),
+    ("seconds 1 and clouds 1 and drops 1", Motive.drop),
+    ("seconds 1 and clouds 1", Motive.cloud),
+    ("seconds 1", Motive.clock),
+  )
+
+  var conditions = helpers.conditions_for(1, 2)
+  for edit exposure in conditions.storm.exposures { exposure.pigeon = none }
+  game = play.play(conditions, helpers.players_with(["run when drops 1", "run when {rule}"]))
+  expect motive(game, try game.real_run(1)) == expected
 }
 
 // Three bluffers set off together, in plain sight of a fourth neighbour who has this habit.
@@ -56,7 +71,7 @@ test "the pundits name whoever was copied, however big the crowd" {
   )
 
   (report, outing) = behind_three_bluffers("run when {rule}")
-  expect motive(report.game, outing) == "saw {who} heading for the washing"
+  expect motive_text(report.game, outing) == "saw {who} heading for the washing"
 }
 
 test "a bluff's captions say whom the bluffer saw, just if they were copying by name" {
@@ -74,7 +89,7 @@ test "a bluff's captions say whom the bluffer saw, just if they were copying by 
   )
 
   (report, outing) = behind_three_bluffers("bluff when {rule}, run when seconds 999")
-  expect motive(report.game, outing) == why
+  expect motive_text(report.game, outing) == why
   expect outing_remark(report, outing).words == "{call} Oh, that's cynical."
 }
 
@@ -84,7 +99,7 @@ test "someone who's seen at the door with an armful isn't heading for the washin
     else panic("she goes in this match")
   pru = game.frames[nell.moment - 1][nell.decision.followed[0]]
   expect pru.activity == :carrying and pru.items.all(item => item.place != :line)
-  expect motive(game, nell) == "saw Auntie Pru taking the washing in"
+  expect motive_text(game, nell) == "saw Auntie Pru taking the washing in"
 }
 
 test "a lead change is called for whoever took it" {

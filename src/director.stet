@@ -106,9 +106,12 @@ fn Programme.show_inquiry(edit self, report: Report, stampede: Stampede) {
   start = @reel.length
 
   // Only the wide shot has room for both a deckchair and the sky.
-  if not commentary.is_sky_blamed(game, culprit) { @close_in(game, [culprit.garden], from, to) }
+  if not commentary.motive(game, culprit).is_overhead {
+    @close_in(game, [culprit.garden], from, to)
+  }
+
   @say(@reel.hold(from, 2600), :peg, "The stewards want another look. Who started all that?")
-  why = commentary.motive(game, culprit)
+  why = commentary.motive_text(game, culprit)
   @say(@reel.roll(from, to, slow_pace), :les, "Watch this, Peg. {name} {why}.")
   for follower in stampede.followers.first_items(most_witnesses) { @hear_witness(game, follower) }
 
@@ -131,7 +134,7 @@ fn Programme.hear_witness(edit self, game: Match, follower: Outing) {
   @cue(@reel.hold(looked, 1600), :sight_lines(follower))
   _ = @reel.roll(looked, to, slow_pace)
   name = game.players[follower.garden].name
-  @say(@since(start), :les, "Freeze it there! {name} {commentary.motive(game, follower)}.")
+  @say(@since(start), :les, "Freeze it there! {name} {commentary.motive_text(game, follower)}.")
 }
 
 pub fn direct(played: Season) -> Programme {
