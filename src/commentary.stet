@@ -49,7 +49,7 @@ fn runners_deed(game: Match, outing: Outing) -> Str {
 fn runners_names(game: Match, outing: Outing) -> Text {
   seen = outing.decision.followed.map(garden => game.players[garden].name)
   if seen.size < 3 { return seen.join(" and ") }
-  var listed = seen.filter(name => outing.decision.reason.has(:runs(name)))
+  var listed = seen.filter(name => outing.decision.part.has(:runs(name)))
   if listed.is_empty() { return "{seen.size} neighbours" }
   others = seen.size - listed.size
   if others > 0 { listed.push(others.with_noun("other", "others")) }
@@ -75,16 +75,16 @@ pub table Motive | is_overhead: Bool {
 pub fn motive(game: Match, outing: Outing) -> Motive {
   decision = outing.decision
   if decision.is_bluff {
-    return if decision.reason.any(trigger => trigger is :runs(_)) { :copied_bluff } else { :bluff }
+    return if decision.part.any(trigger => trigger is :runs(_)) { :copied_bluff } else { :bluff }
   }
 
   if not decision.followed.is_empty() { return :runners }
-  if decision.reason.any(trigger => trigger is :at_least(:drops, _)) {
+  if decision.part.any(trigger => trigger is :at_least(:drops, _)) {
     pigeon = game.conditions.storm.exposures[outing.garden].pigeon
     return if pigeon == outing.moment { :pigeon } else { :drop }
   }
 
-  if decision.reason.any(trigger => trigger is :at_least(:clouds, _)) { :cloud } else { :clock }
+  if decision.part.any(trigger => trigger is :at_least(:clouds, _)) { :cloud } else { :clock }
 }
 
 // Says why someone set off, as in "felt a drop".
@@ -260,7 +260,7 @@ pub fn why_they_ran(game: Match, garden: Int) -> Text {
     else return "{player.name} never ran, Peg. Still waiting for '{player.habit.run.text()}'."
 
   "{player.name} {motive_text(game, run)}, and ran at {results.clock_text(run.moment)} "
-    + "on '{habits.group_text(run.decision.reason)}'."
+    + "on '{habits.part_text(run.decision.part)}'."
 }
 
 pub fn sign_off(played: Season) -> Text {

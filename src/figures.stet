@@ -14,8 +14,8 @@ type Headgear = shades | binoculars | bald | bowler | frizz | curlers | headscar
 
 // People look like their habits, so an entrant is dressed without being asked.
 fn headgear(habit: Habit) -> Headgear {
-  if not habit.bluff.groups.is_empty() { return :shades }
-  triggers = habit.run.groups[0]
+  if not habit.bluff.parts.is_empty() { return :shades }
+  triggers = habit.run.parts[0]
   if triggers.size > 1 { return :headscarf }
   match triggers[0] {
     :at_least(:clouds, _) => :binoculars

@@ -34,7 +34,7 @@ pub fn Performance.new(game: Match, garden: Int) -> Performance {
     points: ledger.of_garden(game, garden),
     run: game.real_run(garden).map(outing => Run {
       moment: outing.moment,
-      part: outing.decision.reason,
+      part: outing.decision.part,
       saw: outing.decision.followed.map(runner => game.players[runner].name),
     }),
   }
@@ -44,12 +44,12 @@ pub fn Performance.is_win(self) -> Bool { @place == 1 and not @is_shared }
 
 pub data Form { entrant: Entrant, matches: List<Performance> = [] }
 
-// The matches in which this "or" part of their rule sent them. If it's written twice, the first
-// has them all.
-pub fn Form.sent_by(self, part: Int) -> List<Performance> {
-  parts = @entrant.habit.run.groups
-  if parts.find(parts[part]) != part { return [] }
-  @matches.filter(each => each.run is some(run) and run.part == parts[part])
+// The matches in which their rule's "or" part at this position sent them. If it's written twice,
+// the first has them all.
+pub fn Form.sent_by(self, at: Int) -> List<Performance> {
+  parts = @entrant.habit.run.parts
+  if parts.find(parts[at]) != at { return [] }
+  @matches.filter(each => each.run is some(run) and run.part == parts[at])
 }
 
 pub fn Form.sat_out(self) -> List<Performance> { @matches.filter(each => each.run is none) }

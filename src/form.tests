@@ -25,5 +25,5 @@ test "a bluff isn't a run" {
   game = play.play(helpers.conditions_for(1, 2), players)
   expect game.outings.size == 3 and Performance(game, 0).run is none
   expect Performance(game, 1).run
-    == Run { moment: 30, part: players[1].habit.run.groups[0], saw: [] }
+    == Run { moment: 30, part: players[1].habit.run.parts[0], saw: [] }
 }

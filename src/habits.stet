@@ -42,23 +42,23 @@ fn Trigger.text(self) -> Text {
   }
 }
 
-// The triggers in a group are joined by "and", and the groups by "or". With none, it never fires.
-pub data Rule { groups: List<List<Trigger>> = [] }
+// The triggers in a part are joined by "and", and the parts by "or". With none, it never fires.
+pub data Rule { parts: List<List<Trigger>> = [] }
 
-// Returns the first group whose triggers all fire.
-pub fn Rule.reason(self, senses: Senses) -> List<Trigger>? {
-  claim (result is not none) == any group in @groups {
-    every trigger in group { trigger.fires(senses) }
+// Returns the first part whose triggers all fire.
+pub fn Rule.first_firing_part(self, senses: Senses) -> List<Trigger>? {
+  claim (result is not none) == any part in @parts {
+    every trigger in part { trigger.fires(senses) }
   }
 
-  claim if result is some(group) { @groups.has(group) and group.all(each => each.fires(senses)) }
+  claim if result is some(part) { @parts.has(part) and part.all(each => each.fires(senses)) }
 
-  @groups.first_where(group => group.all(trigger => trigger.fires(senses)))
+  @parts.first_where(part => part.all(trigger => trigger.fires(senses)))
 }
 
-pub fn group_text(group: [Trigger]) -> Text { group.map(each => each.text()).join(" and ") }
+pub fn part_text(part: [Trigger]) -> Text { part.map(each => each.text()).join(" and ") }
 
-pub fn Rule.text(self) -> Text { @groups.map(group => group_text(group)).join(" or ") }
+pub fn Rule.text(self) -> Text { @parts.map(part => part_text(part)).join(" or ") }
 
 pub data Habit {
   run: Rule,
@@ -67,7 +67,7 @@ pub data Habit {
 }
 
 pub fn Habit.text(self) -> Text {
-  bluff = if @bluff.groups.is_empty() { "" } else { "bluff when {@bluff.text()}, " }
+  bluff = if @bluff.parts.is_empty() { "" } else { "bluff when {@bluff.text()}, " }
   manner = if @is_careful { " carefully" } else { "" }
   "{bluff}run{manner} when {@run.text()}"
 }
@@ -148,13 +148,13 @@ fn parse_habit(text: Str) -> Habit {
 }
 
 fn parse_rule(words: [Str]) -> Rule {
-  var groups = List<List<Trigger>>()
-  for group in words.split_where(word => word.equals_no_case_ascii("or")) {
-    triggers = group.split_where(word => word.equals_no_case_ascii("and"))
-    groups.push(triggers.map(each => parse_trigger(each)))
+  var parts = List<List<Trigger>>()
+  for part in words.split_where(word => word.equals_no_case_ascii("or")) {
+    triggers = part.split_where(word => word.equals_no_case_ascii("and"))
+    parts.push(triggers.map(each => parse_trigger(each)))
   }
 
-  Rule { groups }
+  Rule { parts }
 }
 
 // Why some of a habit's words aren't a trigger.

@@ -1,4 +1,6 @@
-fn runs(habit: Str, senses: Senses) -> Bool { parse_habit(habit).run.reason(senses) is not none }
+fn runs(habit: Str, senses: Senses) -> Bool {
+  parse_habit(habit).run.first_firing_part(senses) is not none
+}
 
 fn problem_with(entry: Str) -> Text {
   _ = parse_entrant(entry) catch bad { return bad.problem }
@@ -43,20 +45,20 @@ type Level = Int where 1 <= it <= darkest_cloud
 const names: List<Text> = ["Dot", "Bald Derek", "drops", "clouds 7", "runs", "run when", "Sandy"]
 
 type Name = Int where 0 <= it < names.size
-type Part = at_least(Sense, Level) | runs(Name)
-type Group = List<Part> where it.size > 0
-type Groups = List<Group> where it.size > 0
+type TriggerSample = at_least(Sense, Level) | runs(Name)
+type Part = List<TriggerSample> where it.size > 0
+type Parts = List<Part> where it.size > 0
 
-fn rule_of(groups: [Group]) -> Rule {
+fn rule_of(parts: [Part]) -> Rule {
   Rule {
-    groups: groups.map(group => group.map(part => match part {
+    parts: parts.map(part => part.map(sample => match sample {
       :at_least(sense, level) => Trigger.at_least(sense, level)
       :runs(name) => Trigger.runs(names[name])
     })),
   }
 }
 
-test "a habit reads back as it was written" (run: Groups, bluff: List<Group>, is_careful: Bool) {
+test "a habit reads back as it was written" (run: Parts, bluff: List<Part>, is_careful: Bool) {
   habit = Habit { run: rule_of(run), bluff: rule_of(bluff), is_careful }
   expect parse_entrant("Gran: {habit.text()}") == Entrant { name: "Gran", habit }
 }

@@ -2,7 +2,7 @@ import ./helpers
 import ./neighbour { Decision }
 
 fn outing(moment: Int, garden: Int, take followed: List<Int>) -> Outing {
-  Outing { garden, moment, decision: Decision { is_bluff: false, reason: [], followed } }
+  Outing { garden, moment, decision: Decision { is_bluff: false, part: [], followed } }
 }
 
 // Returns when the stampede began, who began it and who followed.

@@ -42,14 +42,15 @@ pub fn routes_of(garden: Garden) -> Routes {
   Routes { door: garden.door, deckchair: garden.deckchair, pegs: garden.pegs }
 }
 
-// Why someone set off. `followed` has the gardens of the runners whom that reason names, or of all
-// in sight if those weren't enough. It's empty if they'd have gone without seeing anyone.
-pub data Decision { is_bluff: Bool, reason: List<Trigger>, followed: List<Int> }
+// Why someone set off. `part` is the "or" part of their rule that sent them. `followed` has the
+// gardens of the runners whom it names, or of all in sight if those weren't enough. It's empty if
+// they'd have gone without seeing anyone.
+pub data Decision { is_bluff: Bool, part: List<Trigger>, followed: List<Int> }
 
 // Whether these triggers all hold for someone with this view, if those gardens' runners were in
 // sight.
-spec fn holds_with(group: [Trigger], players: [Entrant], view: View, runners: [Int]) -> Bool {
-  every trigger in group {
+spec fn holds_with(part: [Trigger], players: [Entrant], view: View, runners: [Int]) -> Bool {
+  every trigger in part {
     match trigger {
       :at_least(:clouds, level) => level <= view.clouds
       :at_least(:drops, level) => level <= view.drops
@@ -65,26 +66,26 @@ spec fn has_garden(players: [Entrant], name: Str, garden: Int) -> Bool {
 }
 
 spec fn fires_with(rule: Rule, players: [Entrant], view: View, runners: [Int]) -> Bool {
-  any group in rule.groups { holds_with(group, players, view, runners) }
+  any part in rule.parts { holds_with(part, players, view, runners) }
 }
 
 spec fn fires(rule: Rule, players: [Entrant], view: View) -> Bool {
   fires_with(rule, players, view, view.runners)
 }
 
-spec fn is_named(group: [Trigger], players: [Entrant], garden: Int) -> Bool {
-  any trigger in group { trigger is :runs(name) and has_garden(players, name, garden) }
+spec fn is_named(part: [Trigger], players: [Entrant], garden: Int) -> Bool {
+  any trigger in part { trigger is :runs(name) and has_garden(players, name, garden) }
 }
 
 // A part of the rule holds. Nobody gets the blame if the rule would have fired with nobody in
 // sight, and nobody else does if that part would have held with just those whom it names.
 spec fn Decision.is_due_to(self, rule: Rule, players: [Entrant], view: View) -> Bool {
-  named = view.runners.filter(garden => is_named(@reason, players, garden))
-  rule.groups.has(@reason)
-    and holds_with(@reason, players, view, view.runners)
+  named = view.runners.filter(garden => is_named(@part, players, garden))
+  rule.parts.has(@part)
+    and holds_with(@part, players, view, view.runners)
     and if fires_with(rule, players, view, []) {
       @followed.is_empty()
-    } else if holds_with(@reason, players, view, named) {
+    } else if holds_with(@part, players, view, named) {
       @followed == named
     } else {
       @followed == view.runners
@@ -98,9 +99,9 @@ fn decide(rule: Rule, players: [Entrant], view: View, is_bluff: Bool) -> Decisio
   }
 
   // Someone who only went because of others never passes for having started it, and has followed
-  // each neighbour whom their reason names.
+  // each neighbour whom their part names.
   claim if result is some(made) and not fires_with(rule, players, view, []) {
-    not made.followed.is_empty() and every trigger in made.reason {
+    not made.followed.is_empty() and every trigger in made.part {
       if trigger is :runs(name) {
         any garden in made.followed { has_garden(players, name, garden) }
       }
@@ -108,19 +109,22 @@ fn decide(rule: Rule, players: [Entrant], view: View, is_bluff: Bool) -> Decisio
   }
 
   // Those who get the blame would have been enough to send them.
-  claim if result is some(made) { holds_with(made.reason, players, view, made.followed) }
+  claim if result is some(made) { holds_with(made.part, players, view, made.followed) }
 
   alone = Senses { clouds: view.clouds, drops: view.drops, seconds: view.seconds }
-  if rule.reason(alone) is some(reason) { return Decision { is_bluff, reason, followed: [] } }
+  if rule.first_firing_part(alone) is some(part) {
+    return Decision { is_bluff, part, followed: [] }
+  }
+
   if view.runners.is_empty() { return none }  // as it is in most moments
   runners = view.runners.map(garden => players[garden].name[..])
-  reason = try rule.reason(Senses { ..alone, runners })
+  part = try rule.first_firing_part(Senses { ..alone, runners })
 
   // If those whom it names meet its counts too, the others in sight made no difference.
-  named = view.runners.filter(garden => reason.has(:runs(players[garden].name)))
+  named = view.runners.filter(garden => part.has(:runs(players[garden].name)))
   names = named.map(garden => players[garden].name[..])
-  are_enough = reason.all(trigger => trigger.fires(Senses { ..alone, runners: names }))
-  Decision { is_bluff, reason, followed: if are_enough { named } else { view.runners } }
+  are_enough = part.all(trigger => trigger.fires(Senses { ..alone, runners: names }))
+  Decision { is_bluff, part, followed: if are_enough { named } else { view.runners } }
 }
 
 pub data Neighbour {

@@ -110,7 +110,7 @@ test "only someone who needed the runners has followed them" {
 }
 
 test "someone who waits for a neighbour has followed them, and not the others in sight" {
-  rule = Rule { groups: [[:runs("P1"), :runs("P3")], [:runs("P4")], [:at_least(:drops, 1)]] }
+  rule = Rule { parts: [[:runs("P1"), :runs("P3")], [:runs("P4")], [:at_least(:drops, 1)]] }
   expect decide(rule, players, View { runners: [0, 1, 2] }, false) is none
   expect decide(rule, players, View { runners: [1, 2, 4] }, false)?.followed == [4]
   expect decide(rule, players, View { runners: [0, 1, 3, 4] }, false)?.followed == [1, 3]
@@ -118,7 +118,7 @@ test "someone who waits for a neighbour has followed them, and not the others in
 }
 
 test "a part that counts more runners than it names has followed them all" {
-  rule = Rule { groups: [[:runs("P1"), :at_least(:runners, 2)]] }
+  rule = Rule { parts: [[:runs("P1"), :at_least(:runners, 2)]] }
   expect decide(rule, players, View { runners: [0, 2] }, false) is none
   expect decide(rule, players, View { runners: [0, 1] }, false)?.followed == [0, 1]
 }
@@ -134,11 +134,11 @@ test "names that are enough for every count are all that's followed" (
   is_bluff: Bool,
 ) {
   counts = [count, other_count else count]
-  group = counts.map(level => Trigger.at_least(:runners, level))
+  part = counts.map(level => Trigger.at_least(:runners, level))
     + copied.map(garden => Trigger.runs("P{garden}"))
   named = Set.of(copied.map(garden => Int(garden))).keys().sorted()
   runners = Set.of(named + bystanders.map(garden => Int(garden))).keys().sorted()
-  followed = decide(Rule { groups: [group] }, players, View { runners }, is_bluff)?.followed
+  followed = decide(Rule { parts: [part] }, players, View { runners }, is_bluff)?.followed
   if counts.all(level => level <= named.size) {
     expect followed == named
   } else if counts.all(level => level <= runners.size) {

@@ -24,8 +24,8 @@ spec fn is_anothers(name: Str, field: [Entrant], copier: Int) -> Bool {
 }
 
 spec fn names_only_others(rule: Rule, field: [Entrant], copier: Int) -> Bool {
-  every group in rule.groups {
-    every trigger in group {
+  every part in rule.parts {
+    every trigger in part {
       if trigger is :runs(name) { is_anothers(name, field, copier) }
     }
   }
@@ -52,7 +52,7 @@ fn with_league_names(rule: Rule, field: [Entrant], copier: Int) -> Rule {
   claim if succeeds { names_only_others(result, field, copier) }
 
   Rule {
-    groups: rule.groups.map(group => group.map(trigger => {
+    parts: rule.parts.map(part => part.map(trigger => {
       if trigger is :runs(typed) { :runs(copied_name(field, copier, typed)) } else { trigger }
     })),
   }

@@ -4,7 +4,7 @@ test "the terrace has the four neighbours that the spec describes" {
   field = field_with([]).map(entrant => entrant.habit)
   rules = field.map(habit => habit.run.text())
   expect rules.has("clouds 7") and rules.has("drops 1") and rules.has("runners 2")
-  expect field.count(habit => not habit.bluff.groups.is_empty()) == 1
+  expect field.count(habit => not habit.bluff.parts.is_empty()) == 1
 }
 
 test "entrants join the seven regulars, and can't share a name with each other" {

@@ -72,7 +72,7 @@ fn ledger_cells(points: Ledger) -> List<Text> {
 fn run_cells(row: Performance) -> List<Text> {
   run = row.run else return ["-", "never", "-"]
   saw = if run.saw.is_empty() { "-" } else { run.saw.join(", ") }
-  [clock_text(run.moment), habits.group_text(run.part), saw]
+  [clock_text(run.moment), habits.part_text(run.part), saw]
 }
 
 fn form_table(followed: Form) -> Text {
@@ -99,8 +99,8 @@ fn total_row(label: Str, matches: [Performance]) -> List<Text> {
 
 fn totals_table(followed: Form) -> Text {
   var rows: List<List<Text>> = [["Because", "Matches", "Won", "Points", "Rain", "Pool", "Average"]]
-  for at, part in followed.entrant.habit.run.groups {
-    rows.push(total_row(habits.group_text(part), followed.sent_by(at)))
+  for at, part in followed.entrant.habit.run.parts {
+    rows.push(total_row(habits.part_text(part), followed.sent_by(at)))
   }
 
   rows.append([total_row("never", followed.sat_out()), total_row("all", followed.matches)])

@@ -141,7 +141,7 @@ test "a form has every match, agrees with the league, and shares its matches out
   expect theirs.matches.count(each => each.is_win()) == row.won
 
   var shares = theirs.sat_out()
-  for part in 0..row.entrant.habit.run.groups.size { shares.append(theirs.sent_by(part)) }
+  for part in 0..row.entrant.habit.run.parts.size { shares.append(theirs.sent_by(part)) }
   expect shares.size == played.matches and theirs.matches.all(each => shares.has(each))
 }
 
