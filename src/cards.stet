@@ -32,9 +32,9 @@ fn league_row(played: Season, row: Standing, height: Int) -> Html {
   garden = played.featured().game.players.find(row.entrant) else panic("everyone plays every match")
   position = played.position(row)
   (ink, paper) = if position == 1 { ("#ffd43b", "#4a4020") } else { ("#fff", "#202b47") }
-  is_followed = garden == played.followed_garden()
-  star: Html = if is_followed { prop("star", Spot { x: 129, y: 1 }) } else { "" }
-  indent = if is_followed { 30 } else { 0 }
+  is_starred = garden == played.starred_garden()
+  star: Html = if is_starred { prop("star", Spot { x: 129, y: 1 }) } else { "" }
+  indent = if is_starred { 30 } else { 0 }
   most_lines = (height - 8) / lettering.line_spacing
   name = legible(row.entrant.name, 118 + indent, 7, 21, 180 - indent, most_lines)
   """

@@ -1,4 +1,4 @@
-// The running order of the highlight: the title, the match, the inquiry and the league table.
+// The running order of a film: the title, the match, the inquiry and the league table.
 import ./camera { Camera }
 import ./commentary { Caption, Pundit }
 import ./film { Film, Span }
@@ -80,7 +80,7 @@ fn Programme.show_match(edit self, report: Report) {
 }
 
 // These captions have shots of their own, so that no other news can crowd them out.
-fn Programme.show_followed(edit self, game: Match, garden: Int) {
+fn Programme.show_favourite(edit self, game: Match, garden: Int) {
   reckoning = @reel.hold(game.whistle(), 4000)
   @say(reckoning, :peg, commentary.kept_and_lost(game, garden))
   @cue(reckoning, :badge("FULL TIME"))
@@ -149,7 +149,7 @@ pub fn direct(played: Season) -> Programme {
   )
 
   programme.show_match(report)
-  if played.followed_garden() is some(garden) { programme.show_followed(report.game, garden) }
+  if played.starred_garden() is some(garden) { programme.show_favourite(report.game, garden) }
   if report.stampede is some(stampede) { programme.show_inquiry(report, stampede) }
 
   closing = programme.reel.hold(report.game.whistle(), 12_000)

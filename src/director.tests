@@ -39,7 +39,7 @@ test "an outing at any time from the first second to the whistle can be replayed
   expect programme.cues.all(cue => 0 <= cue.span.start < cue.span.end <= programme.reel.length)
 }
 
-test "whenever the followed neighbour runs, or if they don't, there's time to read why and the cost" {
+test "whenever the favourite runs, or if they don't, there's time to read why and the cost" {
   conditions = helpers.conditions_for(1, 6)
   seconds = each(1..=conditions.storm.whistle / 10 + 1)
   theirs = habits.parse_entrant("Gran: bluff when seconds 2, run when seconds {seconds}")

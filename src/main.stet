@@ -36,7 +36,7 @@ fn complain(exit_code: u8, message: Str) -> u8 {
   io.report(exit_code, "laundry-cup: {system.unquoted_line(message)}")
 }
 
-// The results make way for a highlight that has gone to standard output.
+// The results make way for a film that has gone to standard output.
 fn print_results(text: Str, is_stdout_taken: Bool) {
   if not is_stdout_taken {
     io.write_stdout(text)

@@ -44,8 +44,8 @@ fn terrace(game: Match, frame: [Neighbour], eye: Spot) -> Html {
 }
 
 // The star goes under all the washing, as it does on the terrace.
-fn person(game: Match, player: Neighbour, garden: Int, is_followed: Bool) -> Html {
-  star: Html = if is_followed { "<g transform='scale(2.4)'>{prop("star")}</g>" } else { "" }
+fn person(game: Match, player: Neighbour, garden: Int, is_starred: Bool) -> Html {
+  star: Html = if is_starred { "<g transform='scale(2.4)'>{prop("star")}</g>" } else { "" }
   if player.activity == :indoors { return star }
   is_strolling = player.activity is :bluffing | :sauntering_back
   basket: Html = if is_strolling { prop("basket", Spot { x: -21, y: 48 }) } else { "" }
@@ -95,7 +95,7 @@ fn wash(layout: Garden, player: Neighbour, garden: Int) -> Html {
 
 // The plan of the moment when a follower looked. It's drawn at head height, so that faces stay
 // where they were when the picture cuts to it.
-pub fn plan(game: Match, follower: Outing, culprit: Int?, followed: Int?) -> Html {
+pub fn plan(game: Match, follower: Outing, culprit: Int?, starred: Int?) -> Html {
   frame = game.frames[follower.moment - 1]
   eye = frame[follower.garden].spot
   var people = List<Html>(), washes = List<Html>()
@@ -103,7 +103,7 @@ pub fn plan(game: Match, follower: Outing, culprit: Int?, followed: Int?) -> Htm
     ring: Html = if culprit == garden { telestrator.small_ring() } else { "" }
     people.push("""
       <g class='plan-g{garden}' transform='translate({player.spot.x} {player.spot.y})'>
-      {person(game, player, garden, followed == garden)}{ring}</g>
+      {person(game, player, garden, starred == garden)}{ring}</g>
       """)
 
     washes.push(wash(game.conditions.gardens[garden], player, garden))

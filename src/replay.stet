@@ -1,4 +1,4 @@
-// The highlight, as one SVG file that plays by itself and needs no script.
+// The film of the featured match, as one SVG file that plays by itself and needs no script.
 import markup
 import ./camera { stage_height }
 import ./cards
@@ -54,7 +54,7 @@ fn overlays(played: Season, programme: Programme) -> Overlays {
         all.on_ground.push(reel.during(cue.span, telestrator.ring(game, reel, garden)))
       :sight_lines(follower) => {
         culprit = played.featured().stampede.map(stampede => stampede.start.garden)
-        plan = overhead.plan(game, follower, culprit, played.followed_garden())
+        plan = overhead.plan(game, follower, culprit, played.starred_garden())
         plans.push(reel.during(cue.span, plan))
         all.on_screen.push(reel.during(cue.span, overhead.key()))
       }
@@ -73,7 +73,7 @@ fn overlays(played: Season, programme: Programme) -> Overlays {
   all
 }
 
-fn stage(game: Match, followed: Int?, programme: Programme, markings: [Html]) -> Html {
+fn stage(game: Match, starred: Int?, programme: Programme, markings: [Html]) -> Html {
   reel = programme.reel
   var gardens = List<Html>()
   for garden in 0..game.players.size {
@@ -83,7 +83,7 @@ fn stage(game: Match, followed: Int?, programme: Programme, markings: [Html]) ->
   }
 
   // The star goes under the gardens, so that it can't hide any washing.
-  star: Html = if followed is some(garden) { figures.star(game, reel, garden) } else { "" }
+  star: Html = if starred is some(garden) { figures.star(game, reel, garden) } else { "" }
   scene: Html = """
     <g transform='translate(0 {scenery.sky_height})'>
     {scenery.backdrop(game)}
@@ -98,7 +98,7 @@ fn stage(game: Match, followed: Int?, programme: Programme, markings: [Html]) ->
 
 pub fn svg(played: Season) -> Text {
   game = played.featured().game
-  followed = played.followed_garden()
+  starred = played.starred_garden()
   programme = director.direct(played)
   reel = programme.reel
   (width, height) = (scenery.width(game), caption_top + caption_height)
@@ -110,9 +110,9 @@ pub fn svg(played: Season) -> Text {
     <title>The Back Garden Laundry Cup. {results.headline(played)}</title>
     <defs>{props}</defs>
     <clipPath id='stage'><rect width='{width}' height='{stage_height}'/></clipPath>
-    <g clip-path='url(#stage)'>{stage(game, followed, programme, graphics.on_ground)}</g>
+    <g clip-path='url(#stage)'>{stage(game, starred, programme, graphics.on_ground)}</g>
     <rect y='{stage_height}' width='{width}' height='{height - stage_height}' fill='#101728'/>
-    <g transform='translate(0 {stage_height})'>{scoreboard.panels(game, reel, followed)}</g>
+    <g transform='translate(0 {stage_height})'>{scoreboard.panels(game, reel, starred)}</g>
     <g transform='translate(0 {caption_top})'>{captions}</g>
     <g transform='translate({width - 12} 12)'>{scoreboard.clock(played.featured(), reel)}</g>
     {graphics.on_screen}

@@ -75,12 +75,12 @@ fn run_cells(row: Performance) -> List<Text> {
   [clock_text(run.moment), habits.part_text(run.part), saw]
 }
 
-fn form_table(followed: Form) -> Text {
+fn form_table(theirs: Form) -> Text {
   var rows: List<List<Text>> = [
     ["Match", "Garden", "Place", "Points", "Rain", "Pool", "Ran", "Because", "Saw"],
   ]
 
-  for at, row in followed.matches {
+  for at, row in theirs.matches {
     sharing = if row.is_shared { "=" } else { "" }
     finish: List<Text> = ["{at + 1}", "{row.garden + 1}", "{sharing}{row.place}"]
     rows.push(finish + ledger_cells(row.points) + run_cells(row))
@@ -97,19 +97,19 @@ fn total_row(label: Str, matches: [Performance]) -> List<Text> {
   counts + ledger_cells(points) + [average]
 }
 
-fn totals_table(followed: Form) -> Text {
+fn totals_table(theirs: Form) -> Text {
   var rows: List<List<Text>> = [["Because", "Matches", "Won", "Points", "Rain", "Pool", "Average"]]
-  for at, part in followed.entrant.habit.run.parts {
-    rows.push(total_row(habits.part_text(part), followed.sent_by(at)))
+  for at, part in theirs.entrant.habit.run.parts {
+    rows.push(total_row(habits.part_text(part), theirs.sent_by(at)))
   }
 
-  rows.append([total_row("never", followed.sat_out()), total_row("all", followed.matches)])
+  rows.append([total_row("never", theirs.sat_out()), total_row("all", theirs.matches)])
   unicode.format_table(rows, [:left, :right, :right, :right, :right, :right, :right])
 }
 
 fn form_text(played: Season) -> Text {
-  followed = played.form else return ""
-  "\nFORM: {followed.entrant.name}\n\n{form_table(followed)}\n{totals_table(followed)}"
+  theirs = played.form else return ""
+  "\nFORM: {theirs.entrant.name}\n\n{form_table(theirs)}\n{totals_table(theirs)}"
 }
 
 pub fn text(played: Season) -> Text {
@@ -128,7 +128,7 @@ pub fn text(played: Season) -> Text {
     THE BACK GARDEN LAUNDRY CUP, after {played.storms.with_noun("storm", "storms")}
 
     {league}
-    {if played.replay is none { "HIGHLIGHT" } else { "REPLAY" }}: {headline(played)}
+    {if played.watched is none { "HIGHLIGHT" } else { "REPLAY" }}: {headline(played)}
 
     {match_table(played.featured())}
     INQUIRY: {verdict(played.featured())}

@@ -79,7 +79,7 @@ fn tally(game: Match, reel: Film, garden: Int) -> Html {
   Html.join(parts)
 }
 
-pub fn panels(game: Match, reel: Film, followed: Int?) -> Html {
+pub fn panels(game: Match, reel: Film, starred: Int?) -> Html {
   leaders = List.filled_by(game.frames.size, now => game.leader(now))
   var parts = List<Html>()
   for garden, player in game.players {
@@ -89,7 +89,7 @@ pub fn panels(game: Match, reel: Film, followed: Int?) -> Html {
         stroke='#ffd43b' stroke-width='3'/>{prop("crown", Spot { x: 148, y: 70 })}
       """
 
-    star: Html = if garden == followed { prop("star", Spot { x: 30, y: 61 }) } else { "" }
+    star: Html = if garden == starred { prop("star", Spot { x: 30, y: 61 }) } else { "" }
     parts.push("""
       <g transform='translate({garden * ground.garden_width} 0)' fill='#fff' text-anchor='middle'>
       <rect x='4' y='4' width='172' height='{height - 6}' rx='6' fill='#202b47'/>

@@ -140,19 +140,20 @@ fn Shortlist.offer(edit self, take report: Report) {
   if is_better { @best = report }
 }
 
-// Keeps the followed neighbour's matches, and the match that's been chosen to watch so far.
-data Scrapbook { matches: List<Performance> = [], replay: Report? = none }
+// Keeps the favourite's matches, and the match that's been chosen to watch so far.
+data Scrapbook { matches: List<Performance> = [], watched: Report? = none }
 
 // `lineup` has the entrant in each garden.
 fn Scrapbook.offer(edit self, viewer: Viewing, report: Report, lineup: [Int]) {
-  claim identical(@replay, old @replay) or (@replay is some(chosen) and identical(chosen, report))
+  claim identical(@watched, old @watched)
+    or (@watched is some(chosen) and identical(chosen, report))
 
-  if lineup.find_where(entrant => entrant == viewer.followed) is some(garden) {
+  if lineup.find_where(entrant => entrant == viewer.favourite) is some(garden) {
     @matches.push(Performance(report.game, garden))
   }
 
-  if viewer.watched is some(choice) and choice.prefers(report.number, @replay?.number, @matches) {
-    @replay = report
+  if viewer.choice is some(choice) and choice.prefers(report.number, @watched?.number, @matches) {
+    @watched = report
   }
 }
 
@@ -161,15 +162,15 @@ pub data Season {
   matches: Int,
   league: List<Standing>,  // best first
   highlight: Report,
-  replay: Report? = none,  // the match that the user chose to watch
-  form: Form? = none,      // of the neighbour who's followed
+  watched: Report? = none,  // the match that the user chose to watch
+  form: Form? = none,       // the favourite's
 }
 
 // The match that's printed and filmed.
-pub fn Season.featured(self) -> read Report { @replay else @highlight }
+pub fn Season.featured(self) -> read Report { @watched else @highlight }
 
-// Where the followed neighbour is in the featured match.
-pub fn Season.followed_garden(self) -> Int? { (try @form).matches[@featured().number - 1].garden }
+// Where the favourite is in the featured match.
+pub fn Season.starred_garden(self) -> Int? { (try @form).matches[@featured().number - 1].garden }
 
 // Those who are level on points and wins share a position.
 pub fn Season.position(self, row: Standing) -> Int {
@@ -205,8 +206,8 @@ pub fn play_season(
     laws.lead_change_count(game.frames) <= laws.lead_change_count(result.highlight.game.frames)
   }
 
-  // A replay is of a match just as it was played.
-  claim if result.replay is some(chosen) {
+  // A watched match is just as it was played.
+  claim if result.watched is some(chosen) {
     any play.play(_, _) returned game { identical(game, chosen.game) }
   }
 
@@ -227,13 +228,13 @@ pub fn play_season(
 
   rank(edit league)
   highlight = shortlist.best else panic("a season has at least one match")
-  Scrapbook { matches, replay } = take scrapbook
+  Scrapbook { matches, watched } = take scrapbook
   Season {
     storms,
     matches: shortlist.counts.size,
     league,
     highlight,
-    replay,
-    form: viewer.followed.map(at => Form { entrant: entrants[at], matches }),
+    watched,
+    form: viewer.favourite.map(at => Form { entrant: entrants[at], matches }),
   }
 }

@@ -130,12 +130,12 @@ test "who lives next to whom is drawn again for each storm" {
 }
 
 test "a form has every match, agrees with the league, and shares its matches out once each" {
-  (seed, followed) = (each(0..4), each(0..6))
+  (seed, favourite) = (each(0..4), each(0..6))
   repetitive = "Rep: run when drops 5 or runners 2 and clouds 9 or drops 5"
   entrants = helpers.mixed_players() + [habits.parse_entrant(repetitive)]
-  played = play_season(entrants, seed, 2, Viewing { followed })
-  theirs = played.form else panic("someone is followed")
-  row = played.league.first_where(row => row.entrant == entrants[followed]) else panic("they play")
+  played = play_season(entrants, seed, 2, Viewing { favourite })
+  theirs = played.form else panic("there is a favourite")
+  row = played.league.first_where(row => row.entrant == entrants[favourite]) else panic("they play")
   expect theirs.entrant == row.entrant and theirs.matches.size == played.matches
   expect theirs.matches.sum(each => each.points.kept) == row.points
   expect theirs.matches.count(each => each.is_win()) == row.won
@@ -146,21 +146,21 @@ test "a form has every match, agrees with the league, and shares its matches out
 }
 
 test "following and watching change no match and no league row" {
-  (seed, followed) = (each(0..3), each(0..5))
-  watched: viewing.Choice = each(:best, :worst, :number(1), :number(7), :number(10))
+  (seed, favourite) = (each(0..3), each(0..5))
+  choice: viewing.Choice = each(:best, :worst, :number(1), :number(7), :number(10))
   entrants = helpers.mixed_players()
   var games = List<Match>()
   for_each_fixture(seed, 2, 5, (conditions, lineup) => {
     games.push(play.play(conditions, lineup.map(entrant => entrants[entrant])))
   })
 
-  played = play_season(entrants, seed, 2, Viewing { followed, watched })
-  expect Season { ..played, replay: none, form: none } == play_season(entrants, seed, 2)
+  played = play_season(entrants, seed, 2, Viewing { favourite, choice })
+  expect Season { ..played, watched: none, form: none } == play_season(entrants, seed, 2)
   number = played.featured().number
-  expect played.replay == Report(number, games[number - 1])
-  if watched is :number(wanted) { expect number == wanted }
+  expect played.watched == Report(number, games[number - 1])
+  if choice is :number(wanted) { expect number == wanted }
   expect played.form?.matches == games.map(game => {
-    Performance(game, game.players.find(entrants[followed]) else panic("everyone plays"))
+    Performance(game, game.players.find(entrants[favourite]) else panic("everyone plays"))
   })
 }
 
@@ -173,10 +173,10 @@ test "the best and the worst match are the earliest that no other beats" {
     "run when runners 2",
   ])
 
-  (seed, followed) = (each(0..6), each(0..4))
-  best = play_season(entrants, seed, 3, Viewing { followed, watched: :best })
-  worst = play_season(entrants, seed, 3, Viewing { followed, watched: :worst })
-  rows = best.form?.matches else panic("someone is followed")
+  (seed, favourite) = (each(0..6), each(0..4))
+  best = play_season(entrants, seed, 3, Viewing { favourite, choice: :best })
+  worst = play_season(entrants, seed, 3, Viewing { favourite, choice: :worst })
+  rows = best.form?.matches else panic("there is a favourite")
   merits = rows.map(row => (-row.place, not row.is_shared, row.points.kept))
   woes = rows.map(row => (row.points.rain + row.points.pool, -row.points.kept))
   expect best.featured().number - 1 == merits.find_where(one => merits.all(other => other <= one))

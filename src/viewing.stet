@@ -1,4 +1,4 @@
-// Whom the user follows, and which match they watch.
+// Which match the user watches, and their favourite, who's the neighbour that --follow names.
 import ./form { Performance }
 import ./habits { Entrant }
 import ./regulars
@@ -6,8 +6,8 @@ import ./regulars
 pub type Choice = number(Int) | best | worst
 
 pub data Viewing {
-  followed: Int? = none,    // a position in the field
-  watched: Choice? = none,  // in place of the highlight
+  favourite: Int? = none,  // a position in the field
+  choice: Choice? = none,  // of a match to watch in place of the highlight
 }
 
 // What's wrong with the options, in words for whoever typed them.
@@ -16,14 +16,14 @@ pub data BadViewing { problem: Text }
 pub fn parse(follow: Str?, watch: Str?, field: [Entrant], storms: Int) -> Viewing {
   var viewing = Viewing {}
   if follow is some(name) {
-    viewing.followed = regulars.find(field, name) else fail BadViewing {
+    viewing.favourite = regulars.find(field, name) else fail BadViewing {
       problem: "can't follow '{name}': nobody of that name lives on the terrace",
     }
   }
 
   which = watch else return viewing
-  viewing.watched = parse_choice(which, i128(storms) * field.size)
-  if viewing.watched is some(:best | :worst) and viewing.followed is none {
+  viewing.choice = parse_choice(which, i128(storms) * field.size)
+  if viewing.choice is some(:best | :worst) and viewing.favourite is none {
     fail BadViewing { problem: "--watch {which} needs --follow, to say whose {which} match" }
   }
 
@@ -60,7 +60,7 @@ spec fn costs_more(one: Performance, other: Performance) -> Bool {
 }
 
 // Whether the match numbered `latest` displaces the one that's been chosen so far. `form` has the
-// followed neighbour's matches up to that one.
+// favourite's matches up to that one.
 pub fn Choice.prefers(self, latest: Int, chosen: Int?, form: [Performance]) -> Bool {
   // A tie leaves the earlier match in place.
   claim if chosen is some(held) {

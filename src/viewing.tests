@@ -32,6 +32,6 @@ test "the worst match goes by points lost, and then by the fewest kept" {
 
 test "any match can be chosen, however long the season" {
   field = regulars.field_with([])
-  expect parse(none, "14", field, 2) == Viewing { watched: :number(14) }
-  expect parse("dot", "1", field, Int.max_value()) == Viewing { followed: 2, watched: :number(1) }
+  expect parse(none, "14", field, 2) == Viewing { choice: :number(14) }
+  expect parse("dot", "1", field, Int.max_value()) == Viewing { favourite: 2, choice: :number(1) }
 }
