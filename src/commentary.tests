@@ -49,13 +49,8 @@ test "of several triggers, the runners are given as the motive, then a drop, and
 
 // Three bluffers set off together, in plain sight of a fourth neighbour who has this habit.
 fn behind_three_bluffers(habit: Str) -> (Report, Outing) {
-  var conditions = helpers.conditions_for(1, 4)
-  for edit garden in conditions.gardens {
-    for edit peg in garden.pegs { peg.kind = :sock }
-  }
-
   bluffer = "bluff when seconds 1, run when seconds 999"
-  game = play.play(conditions, helpers.players_with([bluffer, bluffer, bluffer, habit]))
+  game = helpers.match_of_socks([bluffer, bluffer, bluffer, habit])
   outing = game.outings[3]
   (Report(1, game), outing)
 }
@@ -136,15 +131,10 @@ test "the pundits count the dry washing as the scoreboard does" {
 }
 
 test "the Cup goes to the top of the league, and is shared by those who are level" {
-  highlight = Report(1, helpers.mixed_match(1))
   (runner_up, words) = each((9, "The Cup is shared by P0 and P1."), (8, "So P0 lifts the Cup."))
-  points = [9, runner_up, 1]
-  league = List.filled_by(3, at => season.Standing {
-    entrant: highlight.game.players[at],
-    points: points[at],
-  })
-
-  expect sign_off(Season { storms: 1, matches: 1, league, highlight }).starts_with(words)
+  var played = helpers.season_of(helpers.mixed_match(1))
+  for at, points in [9, runner_up, 1] { played.league[at].points = points }
+  expect sign_off(played).starts_with(words)
 }
 
 test "full time names a winner only if there is one" {

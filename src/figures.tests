@@ -24,10 +24,8 @@ test "a drop is drawn on a head just when it's felt there" {
   exposure = conditions.storm.exposures[garden]
   head = head_spot(game.frames[0][garden])
   for now in 1..=game.whistle() {
-    var reel = Film()
-    _ = reel.hold(now, 100)
     landing = "translate({head.x} {head.y - 14})'><use href='#drop'"
-    expect owner(game, reel, garden).text().count(landing)
+    expect owner(game, helpers.still(now), garden).text().count(landing)
       == exposure.drops_felt(now) - exposure.drops_felt(now - 1)
   }
 }

@@ -1,6 +1,8 @@
 import random
+import ./film { Film }
 import ./habits { Entrant }
 import ./play { Conditions, Match }
+import ./season { Report, Season, Standing }
 
 pub fn conditions_for(seed: Int, garden_count: Size) -> Conditions {
   var rng = random.new(seed)
@@ -24,3 +26,26 @@ pub fn mixed_players() -> List<Entrant> {
 }
 
 pub fn mixed_match(seed: Int) -> Match { play.play(conditions_for(seed, 5), mixed_players()) }
+
+// With only socks out, everyone can see everyone.
+pub fn match_of_socks(rules: [Str]) -> Match {
+  var conditions = conditions_for(1, rules.size)
+  for edit garden in conditions.gardens {
+    for edit peg in garden.pegs { peg.kind = :sock }
+  }
+
+  play.play(conditions, players_with(rules))
+}
+
+// Its league has a blank row for each player, from the upwind end.
+pub fn season_of(take game: Match) -> Season {
+  league = game.players.map(entrant => Standing { entrant })
+  Season { storms: 1, matches: 1, league, highlight: Report(1, game) }
+}
+
+// A film that's frozen on one moment has no animation, so its text says where everything is.
+pub fn still(moment: Int) -> Film {
+  var reel = Film()
+  _ = reel.hold(moment, 100)
+  reel
+}

@@ -1,16 +1,6 @@
 import ./helpers
-import ./play
 
-fn report_of(rules: [Str]) -> Report {
-  var conditions = helpers.conditions_for(1, rules.size)
-
-  // With only socks out, everyone can see everyone.
-  for edit garden in conditions.gardens {
-    for edit peg in garden.pegs { peg.kind = :sock }
-  }
-
-  Report(3, play.play(conditions, helpers.players_with(rules)))
-}
+fn report_of(rules: [Str]) -> Report { Report(3, helpers.match_of_socks(rules)) }
 
 test "the verdict says who started it, how, and how many followed" {
   (idler, follower) = ("run when seconds 999", "run when runners 1")

@@ -1,12 +1,5 @@
 import ./helpers
 
-// A film that's frozen on one moment has no animation, so its text says where everything is.
-fn still(moment: Int) -> Film {
-  var reel = Film()
-  _ = reel.hold(moment, 100)
-  reel
-}
-
 fn number_after(text: Str, label: Str) -> Int {
   rest = text.cut_text(label).1 else panic("the label is there")
   rest.split_in(ascii_set(" ',)")).first()?.to_int() else panic("a number follows the label")
@@ -16,7 +9,7 @@ test "the clouds are drawn over those who see them" {
   game = helpers.mixed_match(each(0..4))
   storm = game.conditions.storm
   for now in 0..=game.whistle() by 7 {
-    svg = weather_over(game, still(now)).into_text()
+    svg = weather_over(game, helpers.still(now)).into_text()
     drawn = svg.split_text("<g transform='translate(").list()[2..]
     expect drawn.size == storm.clouds.size
     for x in 0..width(game) by storm.wind {
@@ -38,7 +31,7 @@ test "the rain is drawn over an item by the time that it's soaked, and not long 
   for index, garden in game.conditions.gardens {
     for at, soaked in storm.exposures[index].soakings {
       fronts = [soaked - 20, soaked].map(
-        now => number_after(downpour(game, still(now)).text(), "translate(")
+        now => number_after(downpour(game, helpers.still(now)).text(), "translate(")
       )
       expect fronts[0] < garden.pegs[at].middle().x <= fronts[1]
     }

@@ -4,6 +4,20 @@ import ./sight
 
 type Few = Int where 1 <= it <= 4
 
+// Every match of a season, in order.
+fn matches_of(entrants: [Entrant], seed: Int, storms: Int) -> List<Match> {
+  var games = List<Match>()
+  for_each_fixture(seed, storms, entrants.size, (conditions, lineup) => {
+    games.push(play.play(conditions, lineup.map(entrant => entrants[entrant])))
+  })
+
+  games
+}
+
+fn garden_of(game: Match, entrant: Entrant) -> Int {
+  game.players.find(entrant) else panic("everyone plays")
+}
+
 test "everyone has every garden once in each storm, and the storm is the same each time" (
   seed: Int,
   storms: Few,
@@ -26,12 +40,8 @@ test "everyone has every garden once in each storm, and the storm is the same ea
 test "of the matches with the most lead changes, the highlight is the first with the biggest stampede" {
   seed = each(0..20)
   entrants = helpers.mixed_players()
-  var merits = List<(Int, Int)>()
-  for_each_fixture(seed, 3, 5, (conditions, lineup) => {
-    game = play.play(conditions, lineup.map(entrant => entrants[entrant]))
-    merits.push(
-      (game.lead_changes().size, inquiry.investigate(game.outings)?.followers.size else 0)
-    )
+  merits = matches_of(entrants, seed, 3).map(game => {
+    (game.lead_changes().size, inquiry.investigate(game.outings)?.followers.size else 0)
   })
 
   first_best = merits.find_where(merit => merits.all(other => other <= merit))
@@ -48,11 +58,7 @@ test "two loners with the same habit have the same season" {
 test "the league adds up every match, and the highlight has the most lead changes" {
   seed = each(0..10)
   entrants = helpers.mixed_players()
-  var games = List<Match>()
-  for_each_fixture(seed, 2, 5, (conditions, lineup) => {
-    games.push(play.play(conditions, lineup.map(entrant => entrants[entrant])))
-  })
-
+  games = matches_of(entrants, seed, 2)
   season = play_season(entrants, seed, 2)
   expect season.matches == 10 and season.highlight.game == games[season.highlight.number - 1]
   expect games.all(game => game.lead_changes().size <= season.highlight.lead_changes.size)
@@ -60,7 +66,7 @@ test "the league adds up every match, and the highlight has the most lead change
   for row in season.league {
     var points = 0, won = 0
     for game in games {
-      garden = game.players.find(row.entrant) else panic("everyone plays")
+      garden = garden_of(game, row.entrant)
       scores = game.scores(game.whistle())
       points += scores[garden]
       if scores.count(score => score >= scores[garden]) == 1 { won += 1 }
@@ -78,8 +84,7 @@ test "the league counts soakings, splashes and the stampedes that somebody joine
     "run when runners 1 or drops 2",
   ])
   var expected = Map<Text, (Int, Int, Int)>(), unfollowed = 0
-  for_each_fixture(1, 12, 3, (conditions, lineup) => {
-    game = play.play(conditions, lineup.map(entrant => entrants[entrant]))
+  for game in matches_of(entrants, 1, 12) {
     stampede = inquiry.investigate(game.outings) else panic("the cloud watcher always goes")
     if stampede.followers.is_empty() { unfollowed += 1 }
     for garden, player in game.players {
@@ -90,7 +95,7 @@ test "the league counts soakings, splashes and the stampedes that somebody joine
       if in_pool > 0 { counts.1 += 1 }
       if stampede.start.garden == garden and stampede.followers.size > 0 { counts.2 += 1 }
     }
-  })
+  }
 
   expect 0 < unfollowed < 36 and expected.any((_, counts) => counts.0 > 0 and counts.1 > 0)
   for row in play_season(entrants, 1, 12).league {
@@ -104,7 +109,7 @@ test "wins separate those who are level on points, and after that they share a p
   var league =
     List.filled_by(5, at => Standing { entrant, points: results[at].0, won: results[at].1 })
   rank(edit league)
-  season = Season { storms: 1, matches: 1, league, highlight: Report(1, helpers.mixed_match(1)) }
+  season = Season { ..helpers.season_of(helpers.mixed_match(1)), league }
   expect season.league.map(row => (season.position(row), row.points, row.won))
     == [(1, 70, 1), (2, 50, 3), (2, 50, 3), (4, 50, 0), (5, 20, 9)]
 }
@@ -149,19 +154,14 @@ test "following and watching change no match and no league row" {
   (seed, favourite) = (each(0..3), each(0..5))
   choice: viewing.Choice = each(:best, :worst, :number(1), :number(7), :number(10))
   entrants = helpers.mixed_players()
-  var games = List<Match>()
-  for_each_fixture(seed, 2, 5, (conditions, lineup) => {
-    games.push(play.play(conditions, lineup.map(entrant => entrants[entrant])))
-  })
-
+  games = matches_of(entrants, seed, 2)
   played = play_season(entrants, seed, 2, Viewing { favourite, choice })
   expect Season { ..played, watched: none, form: none } == play_season(entrants, seed, 2)
   number = played.featured().number
   expect played.watched == Report(number, games[number - 1])
   if choice is :number(wanted) { expect number == wanted }
-  expect played.form?.matches == games.map(game => {
-    Performance(game, game.players.find(entrants[favourite]) else panic("everyone plays"))
-  })
+  expect played.form?.matches
+    == games.map(game => Performance(game, garden_of(game, entrants[favourite])))
 }
 
 test "the best and the worst match are the earliest that no other beats" {
@@ -187,14 +187,13 @@ test "a name means the same neighbour in every match, whichever gardens the two 
   copied = each(0..5)
   entrants = helpers.mixed_players() + [habits.parse_entrant("Gran: run when P{copied} runs")]
   var gardens_followed = Set<Int>()
-  for_each_fixture(1, 12, 6, (conditions, lineup) => {
-    game = play.play(conditions, lineup.map(entrant => entrants[entrant]))
-    mine = lineup.find(5) else panic("everyone plays")
-    theirs = lineup.find(copied) else panic("everyone plays")
+  for game in matches_of(entrants, 1, 12) {
+    (mine, theirs) = (garden_of(game, entrants[5]), garden_of(game, entrants[copied]))
     first_sighting = game.frames[..game.whistle()].find_where(frame => {
       gaze = ground.Segment { from: frame[mine].spot, to: frame[theirs].spot }
+      sheets = sight.hanging_sheets(game.conditions.gardens, frame)
       frame[theirs].activity is :bluffing | :fetching | :carrying
-        and not sight.hanging_sheets(conditions.gardens, frame).any(sheet => gaze.crosses(sheet))
+        and not sheets.any(sheet => gaze.crosses(sheet))
     })
 
     run = game.real_run(mine)
@@ -203,7 +202,7 @@ test "a name means the same neighbour in every match, whichever gardens the two 
       expect outing.decision.followed == [theirs]
       _ = gardens_followed.add(theirs)
     }
-  })
+  }
 
   expect gardens_followed.size == 6
 }
