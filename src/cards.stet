@@ -3,10 +3,11 @@ import markup
 import ./camera { stage_height }
 import ./figures
 import ./ground { Spot }
+import ./league { Standing }
 import ./lettering { fitted, legible }
 import ./results
 import ./scenery { prop }
-import ./season { Season, Standing }
+import ./season { Season }
 
 // A longer league goes into several blocks, side by side, as the terrace is wider then too.
 const rows_in_block = 12
@@ -30,7 +31,7 @@ fn cells(texts: [Text], size: Int) -> Html {
 // Drawn along y = 0.
 fn league_row(played: Season, row: Standing, height: Int) -> Html {
   garden = played.featured().game.players.find(row.entrant) else panic("everyone plays every match")
-  position = played.position(row)
+  position = row.position_in(played.league)
   (ink, paper) = if position == 1 { ("#ffd43b", "#4a4020") } else { ("#fff", "#202b47") }
   is_starred = garden == played.starred_garden()
   star: Html = if is_starred { prop("star", Spot { x: 129, y: 1 }) } else { "" }

@@ -3,8 +3,9 @@ import ./film { Film, Span }
 import ./habits
 import ./ledger
 import ./play { Match, Outing }
+import ./report { Report }
 import ./results
-import ./season { Report, Season }
+import ./season { Season }
 import ./washing
 
 // These are in milliseconds of film.
@@ -264,7 +265,8 @@ pub fn why_they_ran(game: Match, garden: Int) -> Text {
 }
 
 pub fn sign_off(played: Season) -> Text {
-  champions = played.league.filter(row => played.position(row) == 1).map(row => row.entrant.name)
+  champions =
+    played.league.filter(row => row.position_in(played.league) == 1).map(row => row.entrant.name)
   if champions.size > 1 {
     return "The Cup is shared by {champions.join(" and ")}. Goodnight!"
   }

@@ -5,9 +5,10 @@ import ./film { Film, Span }
 import ./inquiry { Stampede }
 import ./neighbour { Neighbour }
 import ./play { Match, Outing }
+import ./report { Report }
 import ./results
 import ./scenery
-import ./season { Report, Season }
+import ./season { Season }
 
 // These are milliseconds of film for each moment of the match.
 const quiet_pace = 55

@@ -1,8 +1,10 @@
 import random
 import ./film { Film }
 import ./habits { Entrant }
+import ./league { Standing }
 import ./play { Conditions, Match }
-import ./season { Report, Season, Standing }
+import ./report { Report }
+import ./season { Season }
 
 pub fn conditions_for(seed: Int, garden_count: Size) -> Conditions {
   var rng = random.new(seed)

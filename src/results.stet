@@ -2,8 +2,10 @@
 import unicode
 import ./form { Form, Performance }
 import ./habits
+import ./league { Standing }
 import ./ledger { Ledger }
-import ./season { Report, Season, Standing }
+import ./report { Report }
+import ./season { Season }
 import ./washing { Item }
 import ./weather
 
@@ -19,7 +21,7 @@ pub fn league_counts(row: Standing) -> List<Text> {
 fn league_rows(played: Season) -> List<List<Text>> {
   var rows: List<List<Text>> = [["#", "Neighbour"] + league_headings + ["Habit"]]
   for row in played.league {
-    who: List<Text> = ["{played.position(row)}", row.entrant.name]
+    who: List<Text> = ["{row.position_in(played.league)}", row.entrant.name]
     rows.push(who + league_counts(row) + [row.entrant.habit.text()])
   }
 

@@ -5,8 +5,8 @@ import ./ground { Spot }
 import ./laundry { item_at }
 import ./lettering { legible }
 import ./play { Match }
+import ./report { Report }
 import ./scenery { prop }
-import ./season { Report }
 import ./washing
 
 pub const height = 116

@@ -1,13 +1,13 @@
 import ./ground
 import ./helpers
+import ./inquiry
+import ./play { Match }
 import ./sight
-
-type Few = Int where 1 <= it <= 4
 
 // Every match of a season, in order.
 fn matches_of(entrants: [Entrant], seed: Int, storms: Int) -> List<Match> {
   var games = List<Match>()
-  for_each_fixture(seed, storms, entrants.size, (conditions, lineup) => {
+  rota.for_each_fixture(seed, storms, entrants.size, (conditions, lineup) => {
     games.push(play.play(conditions, lineup.map(entrant => entrants[entrant])))
   })
 
@@ -16,25 +16,6 @@ fn matches_of(entrants: [Entrant], seed: Int, storms: Int) -> List<Match> {
 
 fn garden_of(game: Match, entrant: Entrant) -> Int {
   game.players.find(entrant) else panic("everyone plays")
-}
-
-test "everyone has every garden once in each storm, and the storm is the same each time" (
-  seed: Int,
-  storms: Few,
-  count: Few,
-) {
-  var fixtures = List<(Conditions, List<Int>)>()
-  for_each_fixture(seed, storms, count, (conditions, lineup) => fixtures.push((conditions, lineup)))
-  everyone = List.filled_by(count, entrant => entrant)
-  expect fixtures.size == storms * count
-  for turns in fixtures.chunks(count) {
-    expect turns.all(turn => turn.0 == turns[0].0 and turn.1.sorted() == everyone)
-    for garden in 0..count {
-      expect turns.map(turn => turn.1[garden]).sorted() == everyone
-    }
-  }
-
-  if storms > 1 { expect fixtures[0].0 != fixtures[count].0 }
 }
 
 test "of the matches with the most lead changes, the highlight is the first with the biggest stampede" {
@@ -101,37 +82,6 @@ test "the league counts soakings, splashes and the stampedes that somebody joine
   for row in play_season(entrants, 1, 12).league {
     expect expected.get(row.entrant.name) == (row.soaked, row.splashes, row.stampedes)
   }
-}
-
-test "wins separate those who are level on points, and after that they share a position" {
-  entrant = helpers.mixed_players()[0]
-  results = [(50, 0), (70, 1), (50, 3), (20, 9), (50, 3)]
-  var league =
-    List.filled_by(5, at => Standing { entrant, points: results[at].0, won: results[at].1 })
-  rank(edit league)
-  season = Season { ..helpers.season_of(helpers.mixed_match(1)), league }
-  expect season.league.map(row => (season.position(row), row.points, row.won))
-    == [(1, 70, 1), (2, 50, 3), (2, 50, 3), (4, 50, 0), (5, 20, 9)]
-}
-
-test "entering a neighbour changes neither the storms nor the other gardens" (seed: Int) {
-  var days = List<Conditions>()
-  for count in [3, 4] {
-    for_each_fixture(seed, 2, count, (conditions, _) => days.push(conditions))
-  }
-
-  for (short, long) in [(days[0], days[6]), (days[3], days[10])] {
-    expect short.gardens == long.gardens[..3] and short.storm.exposures == long.storm.exposures[..3]
-    expect every now in 0..=short.storm.whistle {
-      short.storm.darkness(0, now) == long.storm.darkness(0, now)
-    }
-  }
-}
-
-test "who lives next to whom is drawn again for each storm" {
-  var pairs = Set<(Int, Int)>()
-  for_each_fixture(1, 12, 4, (_, lineup) => { _ = pairs.add((lineup[0], lineup[1])) })
-  expect pairs.size == 4 * 3
 }
 
 test "a form has every match, agrees with the league, and shares its matches out once each" {
