@@ -26,8 +26,3 @@ pub fn Report.new(number: Int, take game: Match) -> Report {
 }
 
 pub fn Report.follower_count(self) -> Int { @stampede?.followers.size else 0 }
-
-// Lead changes come first, and the size of the stampede breaks a tie.
-pub spec fn Report.merit(self) -> (Int, Int) {
-  (@lead_changes.size, if @stampede is some(stampede) { stampede.followers.size } else { 0 })
-}
