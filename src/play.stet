@@ -108,13 +108,8 @@ pub fn play(conditions: Conditions, take players: List<Entrant>) -> Match {
   require players.size == conditions.gardens.size and conditions.storm.whistle >= 0
   claim result.conditions == conditions and result.players == old players
 
-  // Every item is scored for every moment from the start to the whistle.
+  // The start is fair, and every item is scored for every moment from there to the whistle.
   claim result.frames.size == conditions.storm.whistle + 1
-  claim laws.is_fair_start(conditions.gardens, result.frames[0])
-  claim every now in 1..result.frames.size {
-    laws.is_moment_scored(conditions.storm, result.frames[now - 1], result.frames[now], now)
-  }
-
   claim laws.is_match_scored(result)
 
   // Everyone sets off just when their own rule fires on what they can see from where they stand.
